@@ -1,0 +1,26 @@
+// Ways to set up a position.
+import ./board { Board }
+import ./grid { Cell }
+
+pub fn at(x: Int, row: Int) -> Cell { grid.cell_at(x, row) else panic("no cell at {x}, {row}") }
+
+// Returns the cells that have this mark. A picture has a character for each half cell, and starts
+// at the plain's top left.
+pub fn marked(picture: Str, mark: u8) -> List<Cell> {
+  var cells = List<Cell>()
+  for row, line in picture.lines() {
+    for x, byte in line.bytes {
+      if byte == mark { cells.push(at(x, row)) }
+    }
+  }
+
+  cells
+}
+
+// An o is a hut of yours, and an x is one of the rival's. Nothing is fused.
+pub fn board_of(picture: Str) -> Board {
+  var board = Board.new()
+  for cell in marked(picture, 'o') { board.build_hut(:you, cell) }
+  for cell in marked(picture, 'x') { board.build_hut(:rival, cell) }
+  board
+}
