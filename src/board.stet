@@ -1,17 +1,19 @@
 // What stands on the plain. This module keeps the pieces consistent with the ground under them, and
 // knows nothing about turns.
 import ./grid { Cell, cell_count }
-import ./pieces { Household, Player }
+import ./pieces { Household, Player, Village }
 
 pub type Ground =
   | open
   | hut(Player)    // a hut that's in no ring
   | fence(Player)  // a hut that's part of a household
   | yard(Player)
+  | green(Player)
 
 pub type Board {
   pub readonly ground: [Ground; cell_count] = [:open; cell_count],
   pub readonly households: List<Household> = [],
+  pub readonly villages: List<Village> = [],
 }
   // No hut is in two households.
   claim every later in 0..@households.size {
@@ -28,11 +30,35 @@ pub type Board {
     every cell in household.yard { @ground[cell] == :yard(household.owner) }
   }
 
+  // No household is in two villages.
+  claim every later in 0..@villages.size {
+    every earlier in 0..later {
+      every member in @villages[later].members { not @villages[earlier].members.has(member) }
+    }
+  }
+
+  // A village is made of its owner's households, and its green stays empty.
+  claim every village in @villages {
+    every member in village.members {
+      member < @households.size and @households[member].owner == village.owner
+    }
+  }
+  claim every village in @villages {
+    every cell in village.green { @ground[cell] == :green(village.owner) }
+  }
+
 pub fn Board.new() -> Board { Board {} }
 
 pub fn Board.is_open(self, cell: Cell) -> Bool { @ground[cell] == :open }
 
 pub fn Board.has_loose_hut(self, owner: Player, cell: Cell) -> Bool { @ground[cell] == :hut(owner) }
+
+// Returns whether the household at this position is `owner`'s, and is in no village.
+pub fn Board.has_loose_household(self, owner: Player, at: Size) -> Bool {
+  at < @households.size
+    and @households[at].owner == owner
+    and not @villages.any(village => village.members.has(at))
+}
 
 // Returns whose hut stands here, whether or not it's in a ring.
 pub fn Board.hut_owner(self, cell: Cell) -> Player? {
@@ -55,4 +81,15 @@ pub fn Board.fuse_household(edit self, household: Household) {
   }
 
   @households.push(household)
+}
+
+pub fn Board.fuse_village(edit self, village: Village) {
+  require village.members.all(member => @has_loose_household(village.owner, member))
+  require village.green.all(cell => @is_open(cell))
+
+  for cell in 0..cell_count {
+    if village.green.has(cell) { @ground[cell] = :green(village.owner) }
+  }
+
+  @villages.push(village)
 }

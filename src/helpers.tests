@@ -1,6 +1,8 @@
 // Ways to set up a position.
 import ./board { Board }
 import ./grid { Cell }
+import ./pieces { Player }
+import ./rings
 
 pub fn at(x: Int, row: Int) -> Cell { grid.cell_at(x, row) else panic("no cell at {x}, {row}") }
 
@@ -23,4 +25,15 @@ pub fn board_of(picture: Str) -> Board {
   for cell in marked(picture, 'o') { board.build_hut(:you, cell) }
   for cell in marked(picture, 'x') { board.build_hut(:rival, cell) }
   board
+}
+
+// Builds huts all around these cells, and fuses them.
+pub fn add_household(edit board: Board, owner: Player, yard: [Cell]) {
+  huts = huts_around(yard)
+  for cell in huts { board.build_hut(owner, cell) }
+  board.fuse_household(rings.households_closed_by(board, owner, huts[0])[0])
+}
+
+pub fn huts_around(yard: [Cell]) -> List<Cell> {
+  grid.all_cells.filter(cell => yard.map(inner => grid.distance(inner, cell)).min() == 1)
 }

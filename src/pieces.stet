@@ -26,3 +26,78 @@ pub fn Household.around(owner: Player, huts: [Cell], is_open: fn(Cell) -> Bool) 
 }
 
 pub fn Household.huts(self) -> [Cell] { @fence.wall }
+
+// How many steps from its fence a household of this many huts counts as a neighbor.
+table reach_of(hut_count: Size) -> Int {
+  0..=7  => 2
+  8..=11 => 3
+  else   => 4
+}
+
+pub fn Household.reach(self) -> Int { reach_of(@huts().size) }
+
+pub fn Household.distance_to(self, cell: Cell) -> Int {
+  @huts().map(hut => grid.distance(hut, cell)).min() else panic("a ring has huts")
+}
+
+pub fn Household.reaches(self, cell: Cell) -> Bool {
+  @huts().any(hut => grid.distance(hut, cell) <= @reach())
+}
+
+// It's enough that one of the two reaches the other's fence.
+pub fn Household.is_neighbor_of(self, other: Household) -> Bool {
+  reach = max(@reach(), other.reach())
+  @huts().any(hut => other.huts().any(theirs => grid.distance(hut, theirs) <= reach))
+}
+
+// Returns the cells between two fences where they're closest. It has every shortest way across, so
+// that no direction is favored.
+pub fn Household.lane_to(self, other: Household) -> List<Cell> {
+  gap = @huts().map(hut => other.distance_to(hut)).min() else panic("a ring has huts")
+  var lane = List<Cell>()
+  for from in @huts() {
+    for to in other.huts() {
+      if grid.distance(from, to) != gap { continue }
+      for cell in grid.all_cells {
+        steps = grid.distance(from, cell)
+        if 0 < steps < gap and steps + grid.distance(cell, to) == gap { lane.push_unique(cell) }
+      }
+    }
+  }
+
+  lane
+}
+
+// A ring of households. Its members are their positions in the board's list. Its boundary is their
+// fences and the lanes between them, and its green is the ground inside that was open when it
+// closed.
+pub type Village {
+  pub readonly owner: Player,
+  pub readonly members: List<Size>,
+  pub readonly boundary: Enclosure,
+  pub readonly green: List<Cell>,
+}
+  claim not @green.is_empty()
+  claim every cell in @green { @boundary.inside.has(cell) }
+
+// Returns none if the ring encloses no open ground. `members` picks from `households`, in order
+// around the ring.
+pub fn Village.around(
+  households: [Household],
+  members: [Size],
+  is_open: fn(Cell) -> Bool,
+) -> Village? {
+  require members.size >= 3
+
+  var wall = List<Cell>()
+  for at, member in members {
+    next = members[(at + 1) % members.size]
+    wall.extend(households[member].huts())
+    wall.extend(households[member].lane_to(households[next]))
+  }
+
+  boundary = Enclosure(wall)
+  green = boundary.inside.filter(cell => is_open(cell))
+  if green.is_empty() { return none }
+  Village { owner: households[members[0]].owner, members, boundary, green }
+}

@@ -1,7 +1,7 @@
 // Finds the rings that a new piece closes.
 import ./board { Board }
 import ./grid { Cell }
-import ./pieces { Household, Player }
+import ./pieces { Household, Player, Village }
 
 // Returns every household that a hut of `owner` on `cell` closes, smallest first. It doesn't matter
 // whether that hut has been built yet.
@@ -36,4 +36,40 @@ fn extend_hut_chain(
 
     _ = chain.pop()
   }
+}
+
+// Returns every village that the newest household closes, smallest first.
+pub fn villages_closed_by_newest(board: Board) -> List<Village> {
+  require not board.households.is_empty()
+
+  var chain: List<Size> = [board.households.size - 1], found = List<Village>()
+  extend_household_chain(board, edit chain, edit found)
+  found.sorted_by(village => (village.members.size, village.green.size))
+}
+
+// Unlike huts, households may have shortcuts between them, since their reach makes those common.
+fn extend_household_chain(board: Board, edit chain: List<Size>, edit found: List<Village>) {
+  first = board.households[chain[0]]
+  last = board.households[chain[chain.size - 1]]
+  if chain.size >= 3
+      and last.is_neighbor_of(first)
+      and Village.around(board.households, chain, cell => board.is_open(cell)) is some(village)
+      and not found.any(other => is_same_village(other, village)) {
+    found.push(village)
+  }
+
+  for next, household in board.households {
+    if board.has_loose_household(first.owner, next)
+        and not chain.has(next)
+        and last.is_neighbor_of(household) {
+      chain.push(next)
+      extend_household_chain(board, edit chain, edit found)
+      _ = chain.pop()
+    }
+  }
+}
+
+// The order around the ring makes no difference to a player, unless it changes the green.
+fn is_same_village(a: Village, b: Village) -> Bool {
+  a.members.sorted() == b.members.sorted() and a.green == b.green
 }

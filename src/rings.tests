@@ -1,5 +1,5 @@
 import random
-import ./helpers { at, board_of, marked }
+import ./helpers { add_household, at, board_of, marked }
 
 // Returns what you'd close by building on the star.
 fn closed_in(picture: Str) -> List<Household> {
@@ -58,6 +58,70 @@ test "huts that have fused aren't used again" {
   board.fuse_household(households_closed_by(board, :you, at(1, 1))[0])
   expect board.ground[at(3, 1)] == :yard(:you) and board.ground[at(5, 1)] == :fence(:you)
   expect households_closed_by(board, :you, at(9, 1)).is_empty()
+}
+
+// Returns a board with a small household of yours around each of these places.
+fn with_households(yards: [(Int, Int)]) -> Board {
+  var board = Board.new()
+  for (x, row) in yards { add_household(edit board, :you, [at(x, row)]) }
+  board
+}
+
+// Returns the members, and the size of the green, of each village that's closed.
+fn villages_in(board: Board) -> List<(List<Size>, Int)> {
+  villages_closed_by_newest(board).map(village => (village.members.sorted(), village.green.size))
+}
+
+test "three households that touch close a village around the cell between them" {
+  [village] = villages_closed_by_newest(with_households([(3, 1), (9, 1), (6, 4)])) else {
+    panic("expected one village")
+  }
+
+  expect village.green == [at(6, 2)] and village.owner == :you
+}
+
+test "a small household reaches across one cell, and not across two" {
+  expect villages_in(with_households([(3, 1), (11, 1), (7, 5)])) == [([0, 1, 2], 3)]
+  expect villages_in(with_households([(3, 1), (13, 1), (8, 6)])).is_empty()
+}
+
+test "a sprawling household reaches one that a small one can't" {
+  var small = with_households([(3, 1), (11, 1)]), sprawling = copy small
+  add_household(edit small, :you, [at(8, 6)])
+  add_household(edit sprawling, :you, [at(8, 6), at(9, 7)])
+  expect villages_in(small).is_empty() and villages_in(sprawling).size == 1
+}
+
+test "households in a line aren't a ring" {
+  expect villages_in(with_households([(3, 1), (15, 1), (9, 1)])).is_empty()
+}
+
+test "a village needs empty ground besides its yards" {
+  var board = with_households([(3, 1), (9, 1), (6, 4)])
+  board.build_hut(:rival, at(6, 2))
+  expect villages_in(board).is_empty()
+}
+
+test "the rival's household is no part of your village" {
+  var board = with_households([(3, 1)])
+  add_household(edit board, :rival, [at(9, 1)])
+  add_household(edit board, :you, [at(6, 4)])
+  expect villages_in(board).is_empty()
+}
+
+test "one household can close two villages and the one around both" {
+  // The last two households each touch all of the others.
+  var board = with_households([(3, 1), (12, 4), (9, 1)])
+  add_household(edit board, :you, [at(6, 4)])
+  expect villages_in(board) == [([0, 2, 3], 1), ([1, 2, 3], 1), ([0, 1, 2, 3], 2)]
+}
+
+test "households that have fused aren't used again" {
+  var board = with_households([(3, 1), (9, 1), (6, 4)])
+  board.fuse_village(villages_closed_by_newest(board)[0])
+  expect board.ground[at(6, 2)] == :green(:you)
+  add_household(edit board, :you, [at(12, 4)])
+  expect villages_in(board).is_empty()
 }
 
 // A slow model, which tries every set of huts in a patch of the plain.
