@@ -1,0 +1,116 @@
+// The turns of one game. Both players act only through `Game.build` and `Game.choose`.
+import ./board { Board }
+import ./grid { Cell }
+import ./pieces { Household, Player, Village }
+import ./rings
+import ./score
+
+pub const huts_each = 40
+
+pub type Phase =
+  | building
+  | choosing_household(List<Household>)
+  | choosing_village(List<Village>)
+  | over
+
+pub type Refusal = not_now | taken | outnumbered | no_such_offer
+
+// What a player has done in one turn.
+pub data Move { cell: Cell, household: Household? = none, village: Village? = none }
+
+pub data Side { huts_left: Size = huts_each, last_move: Move? = none }
+
+pub type Game {
+  pub readonly board: Board,
+  pub readonly turn: Player,
+  pub readonly phase: Phase = :building,
+  pub readonly sides: [Side; 2] = [Side {}, Side {}],
+}
+
+pub fn Game.new(first: Player) -> Game { Game { board: Board.new(), turn: first } }
+
+pub fn Game.side(self, player: Player) -> read Side { @sides[Int(player)] }
+
+// Counts a player's pieces that are neighbors of a cell. A household is one piece, however many of
+// its huts are near.
+pub fn neighbor_count(board: Board, player: Player, cell: Cell) -> Int {
+  huts = grid.adjacent(cell).count(next => board.has_loose_hut(player, next))
+  huts + board.households.count(household => household.owner == player and household.reaches(cell))
+}
+
+pub fn is_outnumbered(board: Board, player: Player, cell: Cell) -> Bool {
+  neighbor_count(board, player, cell) < neighbor_count(board, player.other(), cell)
+}
+
+pub fn may_build(board: Board, player: Player, cell: Cell) -> Bool {
+  board.is_open(cell) and not is_outnumbered(board, player, cell)
+}
+
+fn Game.can_move(self, player: Player) -> Bool {
+  @side(player).huts_left > 0 and grid.all_cells.any(cell => may_build(@board, player, cell))
+}
+
+// Builds a hut for the player whose turn it is. If that closes just one ring, it fuses at once.
+pub fn Game.build(edit self, cell: Cell) {
+  if @phase is not :building { fail Refusal.not_now }
+  if not @board.is_open(cell) { fail Refusal.taken }
+  if is_outnumbered(@board, @turn, cell) { fail Refusal.outnumbered }
+
+  @board.build_hut(@turn, cell)
+  @sides[Int(@turn)] = Side { huts_left: @side(@turn).huts_left - 1, last_move: Move { cell } }
+
+  offers = rings.households_closed_by(@board, @turn, cell)
+  match offers.size {
+    0 => @end_turn()
+    1 => @fuse_household(offers[0])
+    else => @phase = :choosing_household(offers)
+  }
+}
+
+// Fuses one of the rings that are on offer.
+pub fn Game.choose(edit self, offer: Size) {
+  match @phase {
+    :choosing_household(offers) =>
+      @fuse_household(offers.get(offer) else fail Refusal.no_such_offer)
+    :choosing_village(offers) => @fuse_village(offers.get(offer) else fail Refusal.no_such_offer)
+    :building | :over => fail Refusal.not_now
+  }
+}
+
+pub fn Game.offer_count(self) -> Size {
+  match @phase {
+    :choosing_household(offers) => offers.size
+    :choosing_village(offers) => offers.size
+    :building | :over => 0
+  }
+}
+
+fn Game.fuse_household(edit self, household: Household) {
+  @board.fuse_household(household)
+  if edit @sides[Int(@turn)].last_move is some(move) { move.household = household }
+
+  offers = rings.villages_closed_by_newest(@board)
+  match offers.size {
+    0 => @end_turn()
+    1 => @fuse_village(offers[0])
+    else => @phase = :choosing_village(offers)
+  }
+}
+
+fn Game.fuse_village(edit self, village: Village) {
+  @board.fuse_village(village)
+  if edit @sides[Int(@turn)].last_move is some(move) { move.village = village }
+  @end_turn()
+}
+
+// A player who can't build is skipped.
+fn Game.end_turn(edit self) {
+  if @can_move(@turn.other()) { @turn = @turn.other() }
+  @phase = if @can_move(@turn) { :building } else { :over }
+}
+
+// Returns none for a tie.
+pub fn Game.leader(self) -> Player? {
+  lead = score.total(@board, :you) - score.total(@board, :rival)
+  if lead > 0 { :you } else if lead < 0 { :rival } else { none }
+}

@@ -1,0 +1,145 @@
+import random
+import ./helpers { add_household, at, board_of, huts_around }
+
+fn your_turn_on(board: Board) -> Game { Game { board, turn: :you } }
+
+test "the players take turns, and each hut comes from its builder's supply" {
+  var game = Game.new(:rival)
+  game.build(at(0, 0))
+  expect game.turn == :you and game.board.hut_owner(at(0, 0)) == :rival
+  expect game.side(:rival).huts_left == 39 and game.side(:you).huts_left == 40
+  expect game.build(at(0, 0)) fails :taken
+  expect game.choose(0) fails :not_now
+}
+
+test "you can build where the neighbors are even, but not where you're outnumbered" {
+  var game = your_turn_on(board_of(". x . o"))
+  expect game.build(at(0, 0)) fails :outnumbered
+  game.build(at(4, 0))
+}
+
+test "a household counts as one neighbor, as far as it reaches" {
+  var board = Board.new()
+  add_household(edit board, :rival, [at(3, 1)])
+  expect [7, 9, 11].map(x => neighbor_count(board, :rival, at(x, 1))) == [1, 1, 0]
+  expect neighbor_count(board, :rival, at(6, 2)) == 1  // This touches two of its huts.
+  expect not may_build(board, :rival, at(3, 1))
+}
+
+test "a move that closes one ring fuses it at once" {
+  var game = your_turn_on(board_of(". o o\n o . .\n. o o"))
+  game.build(at(5, 1))
+  expect game.board.households.size == 1 and game.turn == :rival and game.leader() == :you
+}
+
+test "a move that closes several rings waits for a choice" {
+  var game = your_turn_on(board_of("""
+    . o o . .
+     o . o . .
+    . . o o .
+     o . . o .
+    . o o o .
+    """))
+  game.build(at(2, 2))
+  :choosing_household(offers) = copy game.phase else panic("nothing was offered")
+  expect offers.size == 3 and game.turn == :you and game.board.households.is_empty()
+  expect game.build(at(20, 8)) fails :not_now
+  expect game.choose(3) fails :no_such_offer
+
+  choice = each(0..3)
+  game.choose(choice)
+  expect game.board.households == [offers[choice]] and game.turn == :rival
+}
+
+test "a household that closes several villages waits for another choice" {
+  var board = Board.new()
+  for yard in [at(3, 1), at(12, 4), at(9, 1)] { add_household(edit board, :you, [yard]) }
+  huts = huts_around([at(6, 4)])
+  for cell in huts[1..] { board.build_hut(:you, cell) }
+  var game = your_turn_on(board)
+  game.build(huts[0])
+  :choosing_village(offers) = copy game.phase else panic("nothing was offered")
+  expect offers.size == 3 and game.turn == :you
+
+  choice = each(0..3)
+  game.choose(choice)
+  expect game.board.villages == [offers[choice]] and game.turn == :rival
+}
+
+test "a player with no huts is skipped, and the game ends when neither has any" {
+  var game = Game {
+    board: Board.new(),
+    turn: :you,
+    sides: [Side { huts_left: 2 }, Side { huts_left: 0 }],
+  }
+
+  game.build(at(0, 0))
+  expect game.turn == :you and game.phase is :building
+  game.build(at(2, 0))
+  expect game.phase is :over and game.leader() is none
+  expect game.build(at(4, 0)) fails :not_now
+}
+
+test "a player who is outnumbered everywhere is skipped" {
+  var board = Board.new()
+  for cell in grid.all_cells {
+    if may_build(board, :rival, cell) {
+      board.build_hut(:you, grid.step(cell, :south_east) else cell)
+    }
+  }
+
+  var game = your_turn_on(board)
+  game.build(0)
+  expect game.turn == :you and game.phase is :building
+}
+
+// The search for rings is exponential in the size of a clump, so `huts_each` is what bounds it.
+test "a move beside a clump of all of a player's huts doesn't hang" {
+  by_distance = grid.all_cells.sorted_by(cell => grid.distance(cell, at(11, 5)))
+  var board = Board.new()
+  for cell in by_distance[2..=huts_each] { board.build_hut(:you, cell) }
+  var game = your_turn_on(board)
+  game.build(by_distance[1])
+  expect game.offer_count() > 100
+}
+
+// Plays at random, but mostly around a few spots, since scattered huts would close nothing.
+fn play_loosely(edit game: Game, edit rng: random.Rng, spots: [Cell]) {
+  if game.offer_count() > 0 { return game.choose(rng.below(game.offer_count())) }
+  var allowed = grid.all_cells.filter(cell => may_build(game.board, game.turn, cell))
+  rng.shuffle(edit allowed)
+  wanted = spots.flat_map(spot => grid.adjacent(spot)).first_where(cell => allowed.has(cell))
+  game.build(if rng.below(4) > 0 and wanted is some(cell) { cell } else { allowed[0] })
+}
+
+fn has_overlooked_ring(board: Board, player: Player) -> Bool {
+  loose = grid.all_cells.filter(cell => board.has_loose_hut(player, cell))
+  grid.Enclosure(loose).inside.any(cell => board.is_open(cell))
+}
+
+test "in whole games, no ring is overlooked, no hut is lost, and no score falls" {
+  set_time_limit(120s)
+  spots = [
+    [at(3, 1), at(9, 1), at(6, 4), at(12, 4), at(3, 7)],
+    [at(21, 9), at(15, 9), at(18, 6), at(21, 3), at(9, 9)],
+  ]
+  var rng = random.new(2), village_count = 0
+  for _ in 0..40 {
+    var game = Game.new(:you)
+    while game.phase is not :over {
+      before = copy game
+      play_loosely(edit game, edit rng, spots[Int(game.turn)])
+      for player in Player.all {
+        huts = grid.all_cells.filter(cell => game.board.hut_owner(cell) == player)
+        expect huts.size + game.side(player).huts_left == 40
+        expect grid.all_cells.all(cell => before.board.hut_owner(cell) != player or huts.has(cell))
+        expect score.total(game.board, player) >= score.total(before.board, player)
+        expect game.phase is :choosing_household(_) or not has_overlooked_ring(game.board, player)
+      }
+    }
+
+    village_count += game.board.villages.size
+  }
+
+  expect village_count >= 10
+}
