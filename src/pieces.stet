@@ -8,7 +8,7 @@ pub table Player.other(self) -> Player {
   :rival => :you
 }
 
-// A ring of huts. Its fence runs through them in order, and its yard is the ground inside that was
+// A ring of huts. Its fence runs through them, and its yard is the ground inside that was
 // open when it closed.
 pub type Household {
   pub readonly owner: Player,

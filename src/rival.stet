@@ -1,0 +1,152 @@
+// The computer player. It only proposes moves, and the Game decides whether they're allowed.
+//
+// It looks at every ring of a few compact shapes that each player could still finish. A cell is
+// worth building on if it advances a valuable ring of its own, or spoils one of its opponent's.
+import random { Rng }
+import ./board { Board }
+import ./game { Game }
+import ./grid { Cell, Direction, cell_count }
+import ./pieces { Household, Player }
+import ./rings
+import ./score
+
+// `spite` is how much it cares about its opponent's rings, compared with its own. `ambition` is how
+// much it cares about villages, and `whim` is how far chance can sway its judgment of a cell.
+pub table Skill | spite: F64 | ambition: F64 | whim: F64 {
+  gentle        | 0.0        | 0.0           | 0.9
+  keen          | 0.2        | 1.0           | 0.3
+  ruthless      | 0.7        | 1.0           | 0.1
+}
+
+// What's left of a ring's worth for each hut that it lacks, and for each of those that can't be
+// built yet.
+const missing_hut_discount = 0.6
+const outnumbered_discount = 0.4
+
+// How much the other rings through a cell count, beside the best one.
+const fallback_weight = 0.05
+
+// Each shape is a yard: one cell, and the cells in these directions from it.
+const yard_shapes: List<List<Direction>> = [
+  [],
+  [:east],
+  [:south_east],
+  [:south_west],
+  [:east, :south_east],
+  [:south_east, :south_west],
+  [:east, :south_east, :south_west],
+  [:south_east, :south_west, :west],
+  [:north_east, :east, :south_east],
+  [:east, :south_east, :south_west, :west, :north_west, :north_east],
+]
+
+data Plan { huts: List<Cell>, yard: List<Cell> }
+
+fn plan_at(cell: Cell, shape: [Direction]) -> Plan? {
+  var yard: List<Cell> = [cell], huts = List<Cell>()
+  for direction in shape { yard.push(try grid.step(cell, direction)) }
+  for inner in yard {
+    for direction in Direction.all {
+      next = try grid.step(inner, direction)
+      if not yard.has(next) { huts.push_unique(next) }
+    }
+  }
+
+  Plan { huts, yard }
+}
+
+const plans: List<Plan> =
+  grid.all_cells.flat_map(cell => yard_shapes.filter_map(shape => plan_at(cell, shape)))
+
+// Returns the points for a household, and for the village that it would close or lead toward.
+// `spare_huts` is how many its owner would have left.
+fn worth(board: Board, household: Household, spare_huts: Int, skill: Skill) -> F64 {
+  points = F64(score.of_household(household))
+  var partners = List<Int>()
+  for at, other in board.households {
+    if board.has_loose_household(household.owner, at) and household.is_neighbor_of(other) {
+      partners.push(score.of_household(other))
+    }
+  }
+
+  var bonus = 0.0
+  if spare_huts >= 6 and partners.max() is some(partner) { bonus = points + F64(partner) }
+  if partners.size >= 2 {
+    var after = copy board
+    for cell in household.huts() {
+      if after.is_open(cell) { after.build_hut(household.owner, cell) }
+    }
+
+    after.fuse_household(household)
+    for village in rings.villages_closed_by_newest(after) {
+      bonus = max(bonus, F64(score.of_village(after, village)))
+    }
+  }
+
+  points + skill.ambition * bonus
+}
+
+// For each cell, the promise of the rings that need a hut there, and of those that need it empty.
+data Prospects { as_hut: [F64; cell_count], as_yard: [F64; cell_count] }
+
+fn prospects(current: Game, player: Player, skill: Skill) -> Prospects {
+  board = current.board
+  is_allowed = grid.all_cells.map(cell => game.may_build(board, player, cell))
+  var best = [0.0; cell_count], sum = [0.0; cell_count], as_yard = [0.0; cell_count]
+  for plan in plans {
+    if not plan.huts.all(cell => board.is_open(cell) or board.has_loose_hut(player, cell)) {
+      continue
+    }
+
+    missing = plan.huts.filter(cell => board.is_open(cell))
+    spare_huts = current.side(player).huts_left - missing.size
+    if spare_huts < 0 { continue }
+    household = Household.around(player, plan.huts, cell => board.is_open(cell)) else continue
+
+    promise = worth(board, household, spare_huts, skill) * missing_hut_discount.powi(missing.size)
+      * outnumbered_discount.powi(missing.count(cell => not is_allowed[cell]))
+    for cell in missing {
+      best[cell] = max(best[cell], promise)
+      sum[cell] += promise
+    }
+
+    if household.yard is [cell] { as_yard[cell] = max(as_yard[cell], promise) }
+  }
+
+  for cell in 0..cell_count { best[cell] += fallback_weight * sum[cell] }
+  Prospects { as_hut: best, as_yard }
+}
+
+fn best_cell(current: Game, skill: Skill, edit rng: Rng) -> Cell {
+  own = prospects(current, current.turn, skill)
+  theirs = prospects(current, current.turn.other(), skill)
+  var rated = List<(Cell, F64)>()
+  for cell in grid.all_cells {
+    if not game.may_build(current.board, current.turn, cell) { continue }
+    spoiled = max(theirs.as_hut[cell], theirs.as_yard[cell])
+    value = own.as_hut[cell] - own.as_yard[cell] + skill.spite * spoiled
+    rated.push((cell, value * (1.0 - skill.whim * rng.float())))
+  }
+
+  rng.shuffle(edit rated)  // Otherwise huts with nothing to do would pile up in the first row.
+  (rated.max_by(((_, value)) => value) else panic("a player who can't build is skipped")).0
+}
+
+// Makes the next decision for the player whose turn it is.
+pub fn act(edit current: Game, skill: Skill, edit rng: Rng) {
+  require current.phase is not :over
+
+  spare_huts = current.side(current.turn).huts_left
+  choice = match current.phase {
+    :choosing_household(offers) =>
+      offers.find_max_by(offer => worth(current.board, offer, spare_huts, skill))
+    :choosing_village(offers) => offers.find_max_by(offer => score.of_village(current.board, offer))
+    :building | :over => none
+  }
+
+  if choice is some(offer) {
+    current.choose(offer)
+  } else {
+    current.build(best_cell(current, skill, edit rng))
+  }
+}
