@@ -1,0 +1,106 @@
+// Draws the plain. Cells are four columns and two lines apart, which leaves room for a line between
+// any two. A household's fence runs from hut to hut, and a village's outline runs between cells, so
+// both show where one is inside the other.
+import extra/tui { Color, Frame, Style }
+import ./board { Board }
+import ./game
+import ./grid { Cell, Direction }
+import ./pieces { Household, Player, Village }
+
+pub const width = 2 * grid.x_count + 3
+pub const height = 2 * grid.row_count + 1
+
+pub const household_style = Style { color: :yellow }
+pub const village_style = Style { color: :magenta, bold: true }
+pub const outnumbered_style = Style { color: :red, dim: true }
+
+pub const yard_mark = "\""
+pub const green_mark = "*"
+pub const outnumbered_mark = "×"
+
+// The huts differ in shape too, for a terminal with no colors.
+pub table hut_mark(player: Player) -> Str {
+  :you   => "●"
+  :rival => "▲"
+}
+
+pub table player_color(player: Player) -> Color {
+  :you   => :cyan
+  :rival => :red
+}
+
+const rising_line = "\u{2571}"
+const falling_line = "\u{2572}"
+
+// The line that joins a cell to the next one in this direction.
+table link(direction: Direction) -> Str {
+  :east or :west             => "───"
+  :south_east or :north_west => falling_line
+  :south_west or :north_east => rising_line
+}
+
+// The line that parts a cell from the next one in this direction.
+table border(direction: Direction) -> Str {
+  :east or :west             => "│"
+  :south_east or :north_west => rising_line
+  :south_west or :north_east => falling_line
+}
+
+// Centers `text` on a cell, after a shift of `dx` columns and `dy` lines.
+fn put(edit frame: Frame, cell: Cell, text: Str, style: Style, dx: Int = 0, dy: Int = 0) {
+  column = 2 + 2 * grid.x_of(cell) + dx - text.char_count() / 2
+  frame.put(column, 1 + 2 * grid.row_of(cell) + dy, text, style)
+}
+
+fn ground_look(board: Board, cell: Cell) -> (Str, Style) {
+  match board.ground[cell] {
+    :hut(owner) | :fence(owner) =>
+      (hut_mark(owner), Style { color: player_color(owner), bold: true })
+    :yard(_) => (yard_mark, household_style)
+    :green(_) => (green_mark, village_style)
+    :open if game.is_outnumbered(board, :you, cell) => (outnumbered_mark, outnumbered_style)
+    :open if game.is_outnumbered(board, :rival, cell) =>
+      ("•", Style { color: player_color(:you), dim: true })
+    :open => ("·", Style {})
+  }
+}
+
+pub fn draw_board(edit frame: Frame, board: Board) {
+  for cell in grid.all_cells {
+    (mark, style) = ground_look(board, cell)
+    put(edit frame, cell, mark, style)
+  }
+
+  for household in board.households { draw_household(edit frame, household) }
+  for village in board.villages { draw_village(edit frame, village) }
+}
+
+pub fn draw_household(edit frame: Frame, household: Household, is_offer: Bool = false) {
+  style = Style { ..household_style, reverse: is_offer }
+  for cell in household.yard { put(edit frame, cell, yard_mark, style) }
+  for hut in household.huts() {
+    for direction in Direction.all {
+      if grid.step(hut, direction) is some(next) and household.huts().has(next) {
+        put(edit frame, hut, link(direction), style, direction.dx, direction.dy)
+      }
+    }
+  }
+}
+
+pub fn draw_village(edit frame: Frame, village: Village, is_offer: Bool = false) {
+  style = Style { ..village_style, reverse: is_offer }
+  for cell in village.green { put(edit frame, cell, green_mark, style) }
+  cells = village.boundary.wall + village.boundary.inside
+  for cell in cells {
+    for direction in Direction.all {
+      if not (grid.step(cell, direction) is some(next) and cells.has(next)) {
+        put(edit frame, cell, border(direction), style, direction.dx, direction.dy)
+      }
+    }
+  }
+}
+
+pub fn draw_brackets(edit frame: Frame, cell: Cell, left: Str, right: Str, style: Style) {
+  put(edit frame, cell, left, style, dx: -1)
+  put(edit frame, cell, right, style, dx: 1)
+}
