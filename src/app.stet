@@ -3,22 +3,44 @@
 import random { Rng }
 import ./game { Game, Refusal }
 import ./grid { Cell }
+import ./pieces { Player }
 import ./rival { Skill }
 
 pub type Arrow = left | right | up | down
 
+pub type Page = rules | plain | confirm_quit
+
 pub type App {
+  pub page: Page = :rules,
   pub readonly game: Game,
   pub readonly skill: Skill = :keen,
   pub readonly cursor: Cell = grid.cell_count / 2,
   pub readonly offer: Size = 0,           // the ring that's selected, while several are on offer
   pub readonly refusal: Refusal? = none,  // why the last key did nothing
+  next_to_start: Player = :you,
   rng: Rng,
 }
 
 pub fn App.new(take first_game: Game, seed: u64) -> App {
   App { game: first_game, rng: random.new(seed) }
 }
+
+// The players take turns going first.
+pub fn App.start_game(edit self, skill: Skill) {
+  self = App {
+    page: :plain,
+    game: Game.new(@next_to_start),
+    skill,
+    next_to_start: @next_to_start.other(),
+    rng: @rng,
+  }
+}
+
+pub fn App.has_begun(self) -> Bool {
+  Player.all.any(player => @game.side(player).last_move is not none)
+}
+
+pub fn App.is_under_way(self) -> Bool { @has_begun() and @game.phase is not :over }
 
 pub fn App.is_rivals_turn(self) -> Bool { @game.turn == :rival and @game.phase is not :over }
 

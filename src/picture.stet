@@ -17,6 +17,7 @@ pub const outnumbered_style = Style { color: :red, dim: true }
 pub const yard_mark = "\""
 pub const green_mark = "*"
 pub const outnumbered_mark = "×"
+pub const held_mark = "•"  // where the rival is outnumbered
 
 // The huts differ in shape too, for a terminal with no colors.
 pub table hut_mark(player: Player) -> Str {
@@ -60,7 +61,7 @@ fn ground_look(board: Board, cell: Cell) -> (Str, Style) {
     :green(_) => (green_mark, village_style)
     :open if game.is_outnumbered(board, :you, cell) => (outnumbered_mark, outnumbered_style)
     :open if game.is_outnumbered(board, :rival, cell) =>
-      ("•", Style { color: player_color(:you), dim: true })
+      (held_mark, Style { color: player_color(:you), dim: true })
     :open => ("·", Style {})
   }
 }

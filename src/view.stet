@@ -5,6 +5,8 @@ import ./app { App, Arrow }
 import ./game { Refusal }
 import ./picture
 import ./pieces { Player }
+import ./rival { Skill }
+import ./rules_page
 import ./score
 
 const min_columns = 80
@@ -14,6 +16,7 @@ const min_rows = picture.height + 1
 const rival_delay = 400ms
 
 const bold = Style { bold: true }
+const dim = Style { dim: true }
 
 // This runs again after every key or timer, so the state changes only inside handlers.
 pub fn show(edit state: App) {
@@ -24,13 +27,58 @@ pub fn show(edit state: App) {
       )
       if ui.is_pressed(:char('q')) { ui.quit() }
     } else {
-      ui.column(
-        height: :fill,
-        padding: ((columns - min_columns) / 2, (rows - min_rows) / 2),
-        () => play(edit state),
-      )
+      padding = ((columns - min_columns) / 2, (rows - min_rows) / 2)
+      ui.column(height: :fill, padding: padding, () => {
+        if state.page is :rules { rules_and_menu(edit state) } else { play(edit state) }
+      })
     }
   })
+
+  if state.page is :confirm_quit { quit_dialog(edit state) }
+}
+
+fn ask_to_quit(edit state: App) {
+  if state.is_under_way() { state.page = :confirm_quit } else { ui.quit() }
+}
+
+fn quit_dialog(edit state: App) {
+  ui.dialog("quit", "Leave this game unfinished?", () => {
+    if ui.is_pressed(:char('y'), help: "quit") { ui.quit() }
+    if ui.is_pressed(:char('n'), help: "keep playing") or ui.is_pressed(:escape) {
+      state.page = :plain
+    }
+
+    ui.key_help()
+  })
+}
+
+fn rules_and_menu(edit state: App) {
+  ui.column(height: :fill, gap: 1, padding: (1, 0), () => {
+    rules_page.show()
+    choices = Skill.all.map(skill => "{skill_key(skill)}: {skill.name}").join("   ")
+    ui.label("Pick a rival for a new game.   {choices}", style: bold, align: :center)
+  })
+
+  ui.label(
+    if state.has_begun() { " esc: back to your game   q: quit" } else { " q: quit" },
+    style: dim,
+  )
+
+  for skill in Skill.all {
+    if ui.is_pressed(:char(skill_key(skill))) { state.start_game(skill) }
+  }
+
+  if ui.is_pressed(:escape) or ui.is_pressed(:char('?')) or ui.is_pressed(:enter) {
+    if state.has_begun() { state.page = :plain } else { state.start_game(state.skill) }
+  }
+
+  if ui.is_pressed(:char('q')) { ask_to_quit(edit state) }
+}
+
+table skill_key(skill: Skill) -> Char {
+  :gentle   => '1'
+  :keen     => '2'
+  :ruthless => '3'
 }
 
 fn play(edit state: App) {
@@ -39,7 +87,7 @@ fn play(edit state: App) {
     ui.column(width: :fill, gap: 1, () => side_panel(state))
   })
 
-  ui.label(key_help(state), style: Style { dim: true })
+  ui.label(key_help(state), style: dim)
 
   for arrow in Arrow.all {
     (key, letter) = keys_for(arrow)
@@ -47,7 +95,8 @@ fn play(edit state: App) {
   }
 
   if ui.is_pressed(:enter) or ui.is_pressed(:char(' ')) { state.confirm() }
-  if ui.is_pressed(:char('q')) { ui.quit() }
+  if ui.is_pressed(:char('?')) or ui.is_pressed(:char('n')) { state.page = :rules }
+  if ui.is_pressed(:char('q')) { ask_to_quit(edit state) }
   if state.is_rivals_turn() and ui.every("rival", rival_delay) { state.let_rival_act() }
 }
 
@@ -67,7 +116,7 @@ fn key_help(state: App) -> Text {
     "arrows: move   enter: build   "
   }
 
-  " {actions}q: quit"
+  " {actions}?: rules   n: new game   q: quit"
 }
 
 fn draw_plain(edit frame: Frame, state: App) {

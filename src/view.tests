@@ -11,7 +11,9 @@ const left = "\x1b[D"
 type Seat { state: App, session: ui.Session }
 
 fn Seat.new(take current: Game = Game.new(:you)) -> Seat {
-  Seat { state: App.new(current, 1), session: ui.Session.new((80, 24)) }
+  var state = App.new(current, 1)
+  state.page = :plain
+  Seat { state, session: ui.Session.new((80, 24)) }
 }
 
 // Returns the text on the screen after these keys.
@@ -120,4 +122,47 @@ test "a window that's too small says so, and takes no moves" {
   var seat = Seat()
   seat.session.resize(each((79, 24), (80, 23)))
   expect seat.press("\r").contains("80 by 24") and seat.state.game.side(:you).huts_left == 40
+}
+
+test "the rules fit on the screen, and a digit picks the rival" {
+  var seat = Seat { state: App.new(Game.new(:you), 1), session: ui.Session.new((80, 24)) }
+  screen = seat.press("")
+  expect screen.contains("you choose one") and screen.contains("3: ruthless")
+  expect seat.press("3").contains("Rival (ruthless)")
+}
+
+test "reading the rules doesn't disturb the game" {
+  var seat = Seat()
+  _ = seat.build(at(0, 0))
+  before = copy seat.state.game
+  expect seat.press("?").contains("back to your game")
+  expect seat.press(each("\x1b", "?", "\r")).contains("39 huts left") and seat.state.game == before
+}
+
+test "the players take turns starting a new game" {
+  var seat = Seat()
+  expect seat.press("n1").contains("Your turn")
+  _ = seat.build(at(0, 0))
+  expect seat.press("n2").contains("thinking") and not seat.state.has_begun()
+}
+
+test "quitting an unfinished game asks first" {
+  var seat = Seat()
+  _ = seat.build(at(0, 0))
+  expect seat.press("q").contains("Leave this game") and not seat.session.has_quit()
+  expect not seat.press("n").contains("Leave this game") and seat.state.page is :plain
+  _ = seat.press("qy")
+  expect seat.session.has_quit()
+}
+
+test "no keys make the view panic" (choices: List<u8>, is_choosing: Bool) {
+  var seat = Seat(after_building(marked(two_yards, 'o')))
+  _ = if is_choosing { seat.build(at(2, 2)) } else { seat.press("") }
+  for choice in choices.first_items(30) {
+    if seat.session.has_quit() { return }
+    events = seat.session.active_events()
+    seat.session.send_event(events[choice % events.size])
+    seat.session.advance(100ms)
+    expect not seat.press("").is_empty()
+  }
 }
