@@ -101,3 +101,9 @@ pub fn Enclosure.new(wall: [Cell]) -> Enclosure {
     if not has_spread { return Enclosure { wall, inside } }
   }
 }
+
+// Returns whether a step in this direction ends neither on the wall nor inside it.
+pub fn Enclosure.leads_out(self, cell: Cell, direction: Direction) -> Bool {
+  next = step(cell, direction) else return true
+  not @wall.has(next) and not @inside.has(next)
+}

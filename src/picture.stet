@@ -91,10 +91,9 @@ pub fn draw_household(edit frame: Frame, household: Household, is_offer: Bool = 
 pub fn draw_village(edit frame: Frame, village: Village, is_offer: Bool = false) {
   style = Style { ..village_style, reverse: is_offer }
   for cell in village.green { put(edit frame, cell, green_mark, style) }
-  cells = village.boundary.wall + village.boundary.inside
-  for cell in cells {
+  for cell in village.boundary.wall {
     for direction in Direction.all {
-      if not (grid.step(cell, direction) is some(next) and cells.has(next)) {
+      if village.boundary.leads_out(cell, direction) {
         put(edit frame, cell, border(direction), style, direction.dx, direction.dy)
       }
     }

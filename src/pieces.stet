@@ -1,5 +1,5 @@
 // The players, and the pieces that rings fuse into.
-import ./grid { Cell, Enclosure }
+import ./grid { Cell, Direction, Enclosure }
 
 pub type Player = you | rival
 
@@ -69,8 +69,8 @@ pub fn Household.lane_to(self, other: Household) -> List<Cell> {
 }
 
 // A ring of households. Its members are their positions in the board's list. Its boundary is their
-// fences and the lanes between them, and its green is the ground inside that was open when it
-// closed.
+// fences and the outer edges of their lanes, and its green is the ground inside that was open when
+// it closed.
 pub type Village {
   pub readonly owner: Player,
   pub readonly members: List<Size>,
@@ -89,14 +89,17 @@ pub fn Village.around(
 ) -> Village? {
   require members.size >= 3
 
-  var wall = List<Cell>()
+  var fences = List<Cell>(), lanes = List<Cell>()
   for at, member in members {
     next = members[(at + 1) % members.size]
-    wall.extend(households[member].huts())
-    wall.extend(households[member].lane_to(households[next]))
+    fences.extend(households[member].huts())
+    lanes.extend(households[member].lane_to(households[next]))
   }
 
-  boundary = Enclosure(wall)
+  // Only a lane's outer edge is wall. Wide lanes would otherwise cover the ground between them.
+  whole = Enclosure(fences + lanes)
+  edges = lanes.filter(cell => Direction.all.any(direction => whole.leads_out(cell, direction)))
+  boundary = Enclosure(fences + edges)
   green = boundary.inside.filter(cell => is_open(cell))
   if green.is_empty() { return none }
   Village { owner: households[members[0]].owner, members, boundary, green }

@@ -92,6 +92,13 @@ test "a sprawling household reaches one that a small one can't" {
   expect villages_in(small).is_empty() and villages_in(sprawling).size == 1
 }
 
+test "wide lanes don't cover the ground between three households" {
+  var board = with_households([(14, 2), (12, 6)])
+  add_household(edit board, :you, [at(3, 3), at(5, 3)])
+  [village] = villages_closed_by_newest(board) else panic("expected one village")
+  expect village.green.has(at(9, 3)) and village.green.has(at(10, 4))
+}
+
 test "households in a line aren't a ring" {
   expect villages_in(with_households([(3, 1), (15, 1), (9, 1)])).is_empty()
 }
