@@ -16,6 +16,7 @@ pub const outnumbered_style = Style { color: :red, dim: true }
 
 pub const yard_mark = "\""
 pub const green_mark = "*"
+pub const lane_mark = ":"
 pub const outnumbered_mark = "×"
 pub const held_mark = "•"  // where the rival is outnumbered
 
@@ -72,8 +73,33 @@ pub fn draw_board(edit frame: Frame, board: Board) {
     put(edit frame, cell, mark, style)
   }
 
+  draw_lanes(edit frame, board)
   for household in board.households { draw_household(edit frame, household) }
   for village in board.villages { draw_village(edit frame, village) }
+}
+
+// Flanks the cells between neighboring households that could still join a village.
+fn draw_lanes(edit frame: Frame, board: Board) {
+  for at, household in board.households {
+    if not board.has_loose_household(household.owner, at) { continue }
+    for earlier, other in board.households[..at] {
+      if board.has_loose_household(household.owner, earlier) and household.is_neighbor_of(other) {
+        for cell in household.lane_to(other) {
+          draw_brackets(edit frame, cell, lane_mark, lane_mark, household_style)
+        }
+      }
+    }
+  }
+}
+
+// Highlights what a household is a neighbor of.
+pub fn draw_reach(edit frame: Frame, board: Board, household: Household) {
+  for cell in grid.all_cells {
+    if household.reaches(cell) and not household.huts().has(cell) and not household.yard.has(cell) {
+      (mark, style) = ground_look(board, cell)
+      put(edit frame, cell, mark, Style { ..style, reverse: true })
+    }
+  }
 }
 
 pub fn draw_household(edit frame: Frame, household: Household, is_offer: Bool = false) {

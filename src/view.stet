@@ -3,6 +3,7 @@ import extra/term_ui as ui
 import extra/tui { Frame, Style }
 import ./app { App, Arrow }
 import ./game { Refusal }
+import ./hints
 import ./picture
 import ./pieces { Player }
 import ./rival { Skill }
@@ -121,6 +122,11 @@ fn key_help(state: App) -> Text {
 
 fn draw_plain(edit frame: Frame, state: App) {
   picture.draw_board(edit frame, state.game.board)
+  if not state.is_choosing()
+      and hints.household_at(state.game.board, state.cursor) is some(household) {
+    picture.draw_reach(edit frame, state.game.board, household)
+  }
+
   if state.game.side(:rival).last_move is some(move) {
     picture.draw_brackets(edit frame, move.cell, "(", ")", player_style(:rival))
   }
@@ -145,18 +151,35 @@ fn side_panel(state: App) {
     for player in Player.all { standing(state, player) }
   })
 
-  if state.game.phase is :over {
-    ui.text(verdict(state.game.leader()), style: bold)
-  } else if state.is_rivals_turn() {
-    ui.text("The rival is thinking.")
-  } else if state.is_choosing() {
-    offer_list(state)
-  } else {
-    ui.text(
-      if state.refusal is some(refusal) { explain(refusal) } else { "Your turn." },
-      style: bold,
-    )
-  }
+  if state.is_choosing() { return offer_list(state) }
+
+  ui.text(status(state), style: bold)
+  ui.column(height: :fill, gap: 1, () => {
+    for player in Player.all {
+      if hints.about_last_move(state.game, player) is some(news) {
+        ui.text(news, style: player_style(player))
+      }
+    }
+
+    ui.text(hints.about_cell(state.game, state.cursor))
+  })
+
+  ui.column(legend)
+}
+
+fn status(state: App) -> Str {
+  if state.game.phase is :over { return verdict(state.game.leader()) }
+  if state.is_rivals_turn() { return "The rival is thinking." }
+  if state.refusal is some(refusal) { explain(refusal) } else { "Your turn." }
+}
+
+fn legend() {
+  ui.label(
+    "─ household {picture.yard_mark} yard {picture.lane_mark} lane",
+    style: picture.household_style,
+  )
+  ui.label("│ village   {picture.green_mark} green", style: picture.village_style)
+  ui.label("{picture.outnumbered_mark} you're outnumbered", style: picture.outnumbered_style)
 }
 
 fn standing(state: App, player: Player) {
@@ -185,25 +208,16 @@ fn offer_list(state: App) {
   count = state.game.offer_count()
   level = if state.game.phase is :choosing_village(_) { "village" } else { "household" }
   ui.text("Choose a {level}: {state.offer + 1} of {count}", style: bold)
+  if state.game.phase is :choosing_household(offers)
+      and hints.leads_to_village(state.game.board, offers[state.offer]) {
+    ui.text("This one closes a village!", style: picture.village_style)
+  }
+
   _ = ui.list(
     "offers",
     count,
     state.offer,
     takes_focus: false,
-    offer => ui.label(describe_offer(state, offer)),
+    offer => ui.label(hints.about_offer(state.game, offer)),
   )
-}
-
-fn describe_offer(state: App, offer: Size) -> Text {
-  match state.game.phase {
-    :choosing_household(offers) => {
-      household = offers[offer]
-      "{household.huts().size} huts, reach {household.reach()}: +{score.of_household(household)}"
-    }
-    :choosing_village(offers) => {
-      village = offers[offer]
-      "{village.members.size} households: +{score.of_village(state.game.board, village)}"
-    }
-    :building | :over => panic("nothing is on offer")
-  }
 }

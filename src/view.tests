@@ -166,3 +166,26 @@ test "no keys make the view panic" (choices: List<u8>, is_choosing: Bool) {
     expect not seat.press("").is_empty()
   }
 }
+
+test "the panel says what a hut would close, and then what it closed" {
+  huts = huts_around([at(3, 1)])
+  var seat = Seat(after_building(huts[1..]))
+  seat.go_to(huts[0])
+  expect seat.press("").contains("A hut here closes a ring")
+  screen = seat.press("\r")
+  expect screen.contains("You closed a household") and screen.contains("Your household")
+}
+
+test "a lane shows between households that are neighbors" {
+  (x, has_lane) = each((11, true), (13, false))
+  var seat = Seat(after_building(huts_around([at(3, 1), at(x, 1)])))
+  expect seat.press("").contains(":•:") == has_lane
+}
+
+test "an offer says whether it leads to a village" {
+  // The smallest ring doesn't reach these households.
+  others = huts_around([at(14, 2), at(12, 6)])
+  var seat = Seat(after_building(others + marked(two_yards, 'o')))
+  expect not seat.build(at(2, 2)).contains("closes a village")
+  expect seat.press("j").contains("closes a village")
+}

@@ -1,0 +1,78 @@
+// Words for the side panel, about what just happened and what a move would do.
+import ./board { Board }
+import ./game { Game }
+import ./grid { Cell }
+import ./pieces { Household, Player }
+import ./rings
+import ./score
+
+table name(player: Player) -> Str {
+  :you   => "You"
+  :rival => "The rival"
+}
+
+table possessive(player: Player) -> Str {
+  :you   => "Your"
+  :rival => "The rival's"
+}
+
+// Returns none unless the player's last move closed a ring.
+pub fn about_last_move(current: Game, player: Player) -> Text? {
+  move = try current.side(player).last_move
+  points = score.of_household(try move.household)
+  village = move.village else return "{name(player)} closed a household: +{points}."
+  "{name(player)} closed a village! +{points + score.of_village(current.board, village)}."
+}
+
+// Returns the household that this cell's hut or yard belongs to.
+pub fn household_at(board: Board, cell: Cell) -> read Household? {
+  board.households.first_where(household => household.huts().has(cell) or household.yard.has(cell))
+}
+
+pub fn about_cell(current: Game, cell: Cell) -> Text {
+  board = current.board
+  match board.ground[cell] {
+    :open => about_open_ground(current, cell)
+    :hut(owner) => "{possessive(owner)} hut."
+    :green(owner) => "{possessive(owner)} village green."
+    :fence(owner) | :yard(owner) => {
+      household = household_at(board, cell) else panic("a fence or a yard has a household")
+      "{possessive(owner)} household. {about_household(household)}."
+    }
+  }
+}
+
+fn about_open_ground(current: Game, cell: Cell) -> Text {
+  board = current.board
+  yours = game.neighbor_count(board, :you, cell)
+  theirs = game.neighbor_count(board, :rival, cell)
+  counts = "Neighbors here: {yours} yours, {theirs} the rival's."
+  if current.phase is :over or not game.may_build(board, :you, cell) { return counts }
+  match rings.households_closed_by(board, :you, cell) {
+    [] => counts
+    [household] => "A hut here closes a ring. {about_household(household)}."
+    several => "A hut here closes {several.size} rings, and you choose one."
+  }
+}
+
+fn about_household(household: Household) -> Text {
+  "{household.huts().size} huts, reach {household.reach()}: +{score.of_household(household)}"
+}
+
+pub fn about_offer(current: Game, offer: Size) -> Text {
+  match current.phase {
+    :choosing_household(offers) => about_household(offers[offer])
+    :choosing_village(offers) => {
+      village = offers[offer]
+      "{village.members.size} households: +{score.of_village(current.board, village)}"
+    }
+    :building | :over => panic("nothing is on offer")
+  }
+}
+
+// Returns whether fusing this household would go on to close a village.
+pub fn leads_to_village(board: Board, household: Household) -> Bool {
+  var after = copy board
+  after.fuse_household(household)
+  not rings.villages_closed_by_newest(after).is_empty()
+}
