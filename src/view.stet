@@ -12,6 +12,7 @@ import ./score
 
 const min_columns = 80
 const min_rows = picture.height + 1
+const offers_per_page = 10
 
 // Long enough to see your own move before the reply.
 const rival_delay = 400ms
@@ -207,17 +208,22 @@ table explain(refusal: Refusal) -> Str {
 fn offer_list(state: App) {
   count = state.game.offer_count()
   level = if state.game.phase is :choosing_village(_) { "village" } else { "household" }
-  ui.text("Choose a {level}: {state.offer + 1} of {count}", style: bold)
+  ui.text("Choose a {level}:\n{state.offer + 1} of {count}", style: bold)
+
+  // These are plain labels, because a `ui.list` would keep the up and down arrows for itself.
+  first = state.offer - state.offer % offers_per_page
+  ui.column(() => {
+    for offer in first..min(first + offers_per_page, count) {
+      is_selected = offer == state.offer
+      pointer = if is_selected { ">" } else { " " }
+      ui.label("{pointer} {hints.about_offer(state.game, offer)}", style: Style {
+        reverse: is_selected,
+      })
+    }
+  })
+
   if state.game.phase is :choosing_household(offers)
       and hints.leads_to_village(state.game.board, offers[state.offer]) {
     ui.text("This one closes a village!", style: picture.village_style)
   }
-
-  _ = ui.list(
-    "offers",
-    count,
-    state.offer,
-    takes_focus: false,
-    offer => ui.label(hints.about_offer(state.game, offer)),
-  )
 }

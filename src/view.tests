@@ -99,21 +99,43 @@ const two_yards = """
 test "every household is offered, and Enter fuses the one that's selected" {
   var seat = Seat(after_building(marked(two_yards, 'o')))
   screen = seat.build(at(2, 2))
-  expect screen.contains("Choose a household: 1 of 3")
+  expect screen.contains("Choose a household") and screen.contains("1 of 3")
   expect ["6 huts, reach 2: +7", "8 huts, reach 3: +10", "11 huts, reach 3: +14"].all(
     line => screen.contains(line)
   )
 
-  (keys, hut_count) = each(("", 6), ("j", 8), ("ll", 11), ("k", 11), ("jjj", 6))
+  (keys, hut_count) =
+    each(("", 6), ("j", 8), ("ll", 11), ("k", 11), ("jjj", 6), (down, 8), (up, 11), (right, 8))
   _ = seat.press("{keys}\r")
   expect seat.state.game.board.households.map(household => household.huts().size) == [hut_count]
+}
+
+test "offers that don't fit on one page can all be reached" {
+  // There are many ways around a wall that's two huts thick.
+  picture = """
+    . o o o o o o o
+     o o o o o o o o
+    o o . . . . . . *
+     o o o o o o o o
+    . o o o o o o o
+    """
+  var seat = Seat(after_building(marked(picture, 'o')))
+  _ = seat.build(marked(picture, '*')[0])
+  count = seat.state.game.offer_count()
+  expect count > offers_per_page
+  for number in 2..=count {
+    screen = seat.press(down)
+    expect screen.contains("{number} of {count}") and screen.count("> ") == 1
+  }
 }
 
 test "every village is offered too" {
   huts = [at(3, 1), at(12, 4), at(9, 1), at(6, 4)].flat_map(yard => huts_around([yard]))
   var seat = Seat(after_building(huts[..23]))
   screen = seat.build(huts[23])
-  expect screen.contains("Choose a village: 1 of 3") and screen.contains("4 households: +90")
+  expect screen.contains("Choose a village")
+    and screen.contains("1 of 3")
+    and screen.contains("4 households: +90")
   _ = seat.press("jj\r")
   expect score.total(seat.state.game.board, :you) == 28 + 90
 }
