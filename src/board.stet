@@ -74,6 +74,8 @@ pub fn Board.build_hut(edit self, owner: Player, cell: Cell) {
 pub fn Board.fuse_household(edit self, household: Household) {
   require household.huts().all(cell => @has_loose_hut(household.owner, cell))
   require household.yard.all(cell => @is_open(cell))
+  claim every cell: Cell { @hut_owner(cell) == (old self).hut_owner(cell) }
+  claim @households == old @households + [household] and @villages == old @villages
 
   for cell in 0..cell_count {
     if household.huts().has(cell) { @ground[cell] = :fence(household.owner) }
@@ -86,6 +88,8 @@ pub fn Board.fuse_household(edit self, household: Household) {
 pub fn Board.fuse_village(edit self, village: Village) {
   require village.members.all(member => @has_loose_household(village.owner, member))
   require village.green.all(cell => @is_open(cell))
+  claim every cell: Cell { @hut_owner(cell) == (old self).hut_owner(cell) }
+  claim @villages == old @villages + [village] and @households == old @households
 
   for cell in 0..cell_count {
     if village.green.has(cell) { @ground[cell] = :green(village.owner) }

@@ -52,6 +52,25 @@ fn Game.can_move(self, player: Player) -> Bool {
 
 // Builds a hut for the player whose turn it is. If that closes just one ring, it fuses at once.
 pub fn Game.build(edit self, cell: Cell) {
+  claim succeeds == ((old @phase) is :building and may_build(old @board, old @turn, cell))
+  claim if fails { identical(self, old self) }
+
+  // The hut goes on empty ground, and no other hut appears, vanishes or changes hands.
+  claim if succeeds {
+    (old @board).hut_owner(cell) is none and @board.hut_owner(cell) == old @turn
+  }
+
+  claim every other: Cell {
+    other == cell or @board.hut_owner(other) == (old @board).hut_owner(other)
+  }
+
+  // It costs the builder one hut, so a game can't go on forever.
+  claim if succeeds {
+    @side(old @turn).huts_left == (old self).side(old @turn).huts_left - 1
+  }
+
+  claim @side((old @turn).other()).huts_left == (old self).side((old @turn).other()).huts_left
+
   if @phase is not :building { fail Refusal.not_now }
   if not @board.is_open(cell) { fail Refusal.taken }
   if is_outnumbered(@board, @turn, cell) { fail Refusal.outnumbered }
@@ -69,6 +88,19 @@ pub fn Game.build(edit self, cell: Cell) {
 
 // Fuses one of the rings that are on offer.
 pub fn Game.choose(edit self, offer: Size) {
+  claim succeeds == (offer < (old self).offer_count())
+  claim if fails { identical(self, old self) }
+  claim every cell: Cell { @board.hut_owner(cell) == (old @board).hut_owner(cell) }
+
+  // The ring that's chosen fuses, and no other of its size does.
+  claim if succeeds and (old @phase) is :choosing_household(offers) {
+    @board.households == (old @board).households + [offers[offer]]
+  }
+
+  claim if succeeds and (old @phase) is :choosing_village(offers) {
+    @board.villages == (old @board).villages + [offers[offer]]
+  }
+
   match @phase {
     :choosing_household(offers) =>
       @fuse_household(offers.get(offer) else fail Refusal.no_such_offer)
