@@ -1,5 +1,5 @@
 import random
-import ./helpers { add_household, at, board_of, marked }
+import ./helpers { add_household, at, board_of, huts_around, marked }
 
 // Returns what you'd close by building on the star.
 fn closed_in(picture: Str) -> List<Household> {
@@ -176,4 +176,62 @@ test "the rings that are found are those that trying every set of huts finds" {
   }
 
   expect moves_with_a_choice >= 10
+}
+
+// A slow model, which tries every order of every set of households. It shares `Village.around` with
+// the code, so it checks the search and not the shape of a green.
+
+fn is_near_fence(household: Household, other: Household) -> Bool {
+  size = household.huts().size
+  reach = if size >= 12 { 4 } else if size >= 8 { 3 } else { 2 }
+  household.huts().any(hut => other.huts().any(theirs => grid.distance(hut, theirs) <= reach))
+}
+
+fn villages_by_trying_all(board: Board) -> List<(List<Size>, List<Cell>)> {
+  count = board.households.size
+  var orders: List<List<Size>> = [[count - 1]], villages = List<(List<Size>, List<Cell>)>()
+  while orders.pop() is some(order) {
+    for next in 0..count {
+      if not order.has(next) { orders.push(order + [Size(next)]) }
+    }
+
+    ring = order.map(member => board.households[member])
+    is_ring = ring.size >= 3 and every at in 0..ring.size {
+      is_near_fence(ring[at], ring[(at + 1) % ring.size])
+        or is_near_fence(ring[(at + 1) % ring.size], ring[at])
+    }
+
+    if is_ring
+        and Village.around(board.households, order, cell => board.is_open(cell)) is some(village) {
+      villages.push_unique((order.sorted(), village.green))
+    }
+  }
+
+  villages.sorted()
+}
+
+test "the villages that are found are those that trying every order finds" {
+  set_time_limit(120s)
+  var rng = random.new(1), moves_with_a_choice = 0
+  for _ in 0..40 {
+    var board = Board.new()
+    for cell in rng.sample(grid.all_cells, 60) {
+      yard = if rng.below(3) == 0 {
+        grid.adjacent(cell).first_items(1) + [cell]
+      } else {
+        copy [cell][..]
+      }
+
+      fits = yard.all(inner => grid.adjacent(inner).size == 6)
+        and (yard + huts_around(yard)).all(needed => board.is_open(needed))
+      if fits and board.households.size < 6 { add_household(edit board, :you, yard) }
+    }
+
+    found =
+      villages_closed_by_newest(board).map(village => (village.members.sorted(), village.green))
+    expect found.sorted() == villages_by_trying_all(board)
+    if found.size > 1 { moves_with_a_choice += 1 }
+  }
+
+  expect moves_with_a_choice >= 5
 }
