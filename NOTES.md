@@ -4,8 +4,8 @@
 SPEC.md is a short brief. These are the places where it had to be read one way or another.
 
 - **What stops a player from blocking every ring?** If a hut could go anywhere, one hut would spoil
-  any ring that's nearly closed, and careful players would never score. So a hut can't be built
-  where the other player has more neighbors than the builder. The brief has no such rule.
+  any ring that's nearly closed, and two ruthless rivals averaged one point a game. So a hut can't
+  be built where the other player has more neighbors than the builder. The brief has no such rule.
 - **Is a loop with a shortcut a ring of its own?** Not among huts: each hut of a ring touches
   exactly two others of it. Otherwise every spare hut beside a ring would double the offers. A move
   that closes any loop around open ground still closes a ring.
@@ -20,3 +20,18 @@ SPEC.md is a short brief. These are the places where it had to be read one way o
 4. A hut is built only on open ground, and is never moved, removed or given to the other player.
 5. A village scores far more than the households in it, and nobody's score ever goes down.
 6. The rival plays by the same rules as I do, and every game comes to an end.
+
+## Other rules that a player would notice
+- The plain has 11 rows, of 13 and 12 cells in turn. Its edge is no part of any ring.
+- A ring that's closed has to fuse. If a move closes just one, nothing is asked.
+- If the household that you choose closes several villages, you then choose among those.
+- Huts of either player may stand inside a ring. They stay loose, and aren't part of its yard or green.
+- Another ring's yard or green doesn't count as empty ground.
+- Two households are neighbors if either reaches the other's fence, whatever stands between them.
+- A lane is every shortest way between two fences. A village's boundary is its fences and the outer
+  edges of its lanes. Lanes can still be built on, and that doesn't break them.
+- Rings of the same households are offered separately only if their greens differ.
+- A household in a village keeps its reach. The village adds none of its own.
+- There's no passing. A player who can't build is skipped, and leftover huts score nothing.
+- You go first in the first game, and the players then take turns going first.
+- Quitting an unfinished game asks first. Nothing is saved.
