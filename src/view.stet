@@ -27,7 +27,7 @@ pub fn show(edit state: App) {
       ui.text(
         "The plain needs a window of {min_columns} by {min_rows}. Enlarge this one, or press q to quit."
       )
-      if ui.is_pressed(:char('q')) { ui.quit() }
+      if ui.is_pressed(:char('q')) { ask_to_quit(edit state) }
     } else {
       padding = ((columns - min_columns) / 2, (rows - min_rows) / 2)
       ui.column(height: :fill, padding: padding, () => {

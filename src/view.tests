@@ -177,6 +177,23 @@ test "quitting an unfinished game asks first" {
   expect seat.session.has_quit()
 }
 
+test "quitting asks first in a window that's too small, too" {
+  var seat = Seat()
+  _ = seat.build(at(0, 0))
+  seat.session.resize(each((60, 20), (30, 6)))
+  expect seat.press("q").contains("Leave this game") and not seat.session.has_quit()
+  expect not seat.press("n").contains("Leave this game") and not seat.session.has_quit()
+  _ = seat.press("qy")
+  expect seat.session.has_quit()
+}
+
+test "quitting doesn't ask if nobody has built" {
+  var seat = Seat()
+  seat.session.resize(each((80, 24), (60, 20)))
+  _ = seat.press("q")
+  expect seat.session.has_quit()
+}
+
 test "no keys make the view panic" (choices: List<u8>, is_choosing: Bool) {
   var seat = Seat(after_building(marked(two_yards, 'o')))
   _ = if is_choosing { seat.build(at(2, 2)) } else { seat.press("") }
