@@ -33,6 +33,7 @@ SPEC.md is a short brief. These are the places where it had to be read one way o
 - Rings of the same households are offered separately only if their greens differ.
 - A household in a village keeps its reach. The village adds none of its own.
 - There's no passing. A player who can't build is skipped, and leftover huts score nothing.
-- You go first in the first game, and the players then take turns going first.
+- You go first in the first game, and the players then take turns going first. A game in which
+  nobody has built doesn't count.
 - Quitting an unfinished game with q asks first, in a window of any size. Ctrl-C doesn't ask. Nothing
   is saved.

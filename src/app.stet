@@ -17,7 +17,7 @@ pub type App {
   pub readonly cursor: Cell = grid.cell_count / 2,
   pub readonly offer: Size = 0,           // the ring that's selected, while several are on offer
   pub readonly refusal: Refusal? = none,  // why the last key did nothing
-  next_to_start: Player = :you,
+  first_player: Player = :you,
   rng: Rng,
 }
 
@@ -25,15 +25,10 @@ pub fn App.new(take first_game: Game, seed: u64) -> App {
   App { game: first_game, rng: random.new(seed) }
 }
 
-// The players take turns going first.
+// The players take turns going first, and a game in which nobody has built doesn't count.
 pub fn App.start_game(edit self, skill: Skill) {
-  self = App {
-    page: :plain,
-    game: Game.new(@next_to_start),
-    skill,
-    next_to_start: @next_to_start.other(),
-    rng: @rng,
-  }
+  first_player = if @has_begun() { @first_player.other() } else { @first_player }
+  self = App { page: :plain, game: Game.new(first_player), skill, first_player, rng: @rng }
 }
 
 pub fn App.has_begun(self) -> Bool {

@@ -161,11 +161,21 @@ test "reading the rules doesn't disturb the game" {
   expect seat.press(each("\x1b", "?", "\r")).contains("39 huts left") and seat.state.game == before
 }
 
+test "reading the rules before your first hut doesn't give the rival the first move" {
+  var seat = Seat { state: App.new(Game.new(:you), 1), session: ui.Session.new((80, 24)) }
+  expect seat.press(each("2", "\r")).contains("Your turn")
+  _ = seat.press("?")
+  expect seat.press(each("\x1b", "?", "\r", "3")).contains("Your turn")
+}
+
 test "the players take turns starting a new game" {
   var seat = Seat()
   expect seat.press("n1").contains("Your turn")
   _ = seat.build(at(0, 0))
   expect seat.press("n2").contains("thinking") and not seat.state.has_begun()
+  expect seat.press("n2").contains("thinking")
+  seat.wait_for_rival()
+  expect seat.press("n3").contains("Your turn")
 }
 
 test "quitting an unfinished game asks first" {
