@@ -16,10 +16,30 @@ fn Seat.new(take current: Game = Game.new(:you)) -> Seat {
   Seat { state, session: ui.Session.new((80, 24)) }
 }
 
+fn Seat.frame(edit self) -> Frame {
+  @session.render((edit provider) => with ui.View = edit provider { show(edit @state) })
+}
+
 // Returns the text on the screen after these keys.
 fn Seat.press(edit self, keys: Str) -> Text {
   @session.send_keys(keys)
-  @session.render((edit provider) => with ui.View = edit provider { show(edit @state) }).text()
+  @frame().text()
+}
+
+// Returns the cells of the plain that show this mark in reverse video.
+fn Seat.highlighted(edit self, mark: Str) -> List<Cell> {
+  var cells = List<Cell>()
+  for line, runs in @frame().runs() {
+    var column = 0
+    for run in runs {
+      for char in run.text.chars {
+        if run.style.reverse and "{char}" == mark { cells.push(at(column / 2 - 1, line / 2)) }
+        column += 1
+      }
+    }
+  }
+
+  cells
 }
 
 fn Seat.wait_for_rival(edit self) {
@@ -110,6 +130,16 @@ test "every household is offered, and Enter fuses the one that's selected" {
   expect seat.state.game.board.households.map(household => household.huts().size) == [hut_count]
 }
 
+test "the household that's highlighted and listed is the one that fuses" {
+  var seat = Seat(after_building(marked(two_yards, 'o')))
+  _ = seat.build(at(2, 2))
+  screen = seat.press("j".repeat(each(0..3)))
+  yard = seat.highlighted(picture.yard_mark)
+  _ = seat.press("\r")
+  [fused] = seat.state.game.board.households else panic("expected one household")
+  expect fused.yard == yard and screen.contains("> {fused.huts().size} huts")
+}
+
 test "offers that don't fit on one page can all be reached" {
   // There are many ways around a wall that's two huts thick.
   picture = """
@@ -129,15 +159,59 @@ test "offers that don't fit on one page can all be reached" {
   }
 }
 
-test "every village is offered too" {
+fn seat_choosing_a_village() -> Seat {
   huts = [at(3, 1), at(12, 4), at(9, 1), at(6, 4)].flat_map(yard => huts_around([yard]))
   var seat = Seat(after_building(huts[..23]))
-  screen = seat.build(huts[23])
+  _ = seat.build(huts[23])
+  seat
+}
+
+test "every village is offered too" {
+  var seat = seat_choosing_a_village()
+  screen = seat.press("")
   expect screen.contains("Choose a village")
     and screen.contains("1 of 3")
     and screen.contains("4 households: +90")
   _ = seat.press("jj\r")
   expect score.total(seat.state.game.board, :you) == 28 + 90
+}
+
+test "the village that's highlighted and listed is the one that fuses" {
+  var seat = seat_choosing_a_village()
+  screen = seat.press("j".repeat(each(0..3)))
+  green = seat.highlighted(picture.green_mark)
+  _ = seat.press("\r")
+  [fused] = seat.state.game.board.villages else panic("expected one village")
+  expect fused.green == green and screen.contains("> {fused.members.size} households")
+}
+
+// Returns a finished game, in which the players' only rings are around these yards.
+fn finished_with(yours: [Cell], rivals: [Cell]) -> Game {
+  // The other huts fill the first and last rows in order, so they enclose nothing.
+  var wanted = [
+    huts_around(yours) + grid.all_cells,
+    huts_around(rivals) + grid.all_cells.reversed(),
+  ]
+  var current = Game.new(:you)
+  while current.phase is not :over {
+    cell = wanted[Int(current.turn)].remove(0)
+    if game.may_build(current.board, current.turn, cell) { current.build(cell) }
+  }
+
+  current
+}
+
+test "the last screen has the scores, and names the player with more points" {
+  (yours, rivals, your_points, rival_points, words) =
+    each((2, 1, 10, 7, "You win!"), (1, 2, 7, 10, "The rival wins."), (1, 1, 7, 7, "It's a tie."))
+  ended = finished_with([at(3, 5), at(5, 5)][..yours], [at(21, 5), at(19, 5)][..rivals])
+  var seat = Seat(ended)
+  screen = seat.press("").words().list().join(" ")
+  expect screen.contains("You {your_points} ") and screen.contains("Rival (keen) {rival_points} ")
+  expect screen.contains("Game over. {words}")
+
+  _ = seat.press("\rq")
+  expect seat.state.game == ended and seat.session.has_quit()
 }
 
 test "a window that's too small says so, and takes no moves" {
