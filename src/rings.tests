@@ -1,5 +1,6 @@
 import random
 import ./helpers { add_household, at, board_of, huts_around, marked }
+import ./village_model
 
 // Returns what you'd close by building on the star.
 fn closed_in(picture: Str) -> List<Household> {
@@ -123,6 +124,15 @@ test "one household can close two villages and the one around both" {
   expect villages_in(board) == [([0, 2, 3], 1), ([1, 2, 3], 1), ([0, 1, 2, 3], 2)]
 }
 
+test "the same households are offered once for each green that they can enclose" {
+  var board = with_households([(19, 7)])
+  add_household(edit board, :you, [at(14, 4), at(16, 4), at(15, 5)])
+  add_household(edit board, :you, grid.adjacent(at(5, 7)) + [at(5, 7)])
+  add_household(edit board, :you, [at(13, 9), at(15, 9)])
+  expect villages_in(board).filter(((members, _)) => members.size == 4)
+    == [([0, 1, 2, 3], 2), ([0, 1, 2, 3], 6), ([0, 1, 2, 3], 8)]
+}
+
 test "households that have fused aren't used again" {
   var board = with_households([(3, 1), (9, 1), (6, 4)])
   board.fuse_village(villages_closed_by_newest(board)[0])
@@ -178,60 +188,43 @@ test "the rings that are found are those that trying every set of huts finds" {
   expect moves_with_a_choice >= 10
 }
 
-// A slow model, which tries every order of every set of households. It shares `Village.around` with
-// the code, so it checks the search and not the shape of a green.
-
-fn is_near_fence(household: Household, other: Household) -> Bool {
-  size = household.huts().size
-  reach = if size >= 12 { 4 } else if size >= 8 { 3 } else { 2 }
-  household.huts().any(hut => other.huts().any(theirs => grid.distance(hut, theirs) <= reach))
-}
-
-fn villages_by_trying_all(board: Board) -> List<(List<Size>, List<Cell>)> {
-  count = board.households.size
-  var orders: List<List<Size>> = [[count - 1]], villages = List<(List<Size>, List<Cell>)>()
-  while orders.pop() is some(order) {
-    for next in 0..count {
-      if not order.has(next) { orders.push(order + [Size(next)]) }
-    }
-
-    ring = order.map(member => board.households[member])
-    is_ring = ring.size >= 3 and every at in 0..ring.size {
-      is_near_fence(ring[at], ring[(at + 1) % ring.size])
-        or is_near_fence(ring[(at + 1) % ring.size], ring[at])
-    }
-
-    if is_ring
-        and Village.around(board.households, order, cell => board.is_open(cell)) is some(village) {
-      villages.push_unique((order.sorted(), village.green))
+// Returns a board with up to six households of yours, of every size, and some things in their way.
+fn scattered_households(edit rng: random.Rng) -> Board {
+  var board = Board.new()
+  for cell in rng.sample(grid.all_cells, 90) {
+    yard = grid.adjacent(cell).first_items([0, 0, 0, 1, 2, 6][rng.below(6)]) + [cell]
+    fits = yard.all(inner => grid.adjacent(inner).size == 6)
+      and (yard + huts_around(yard)).all(needed => board.is_open(needed))
+    if fits and board.households.size < 6 {
+      add_household(edit board, if rng.below(8) == 0 { :rival } else { :you }, yard)
     }
   }
 
-  villages.sorted()
+  for cell in rng.sample(grid.all_cells, 10) {
+    if board.is_open(cell) { board.build_hut(Player.all[rng.below(2)], cell) }
+  }
+
+  board
 }
 
-test "the villages that are found are those that trying every order finds" {
+test "the villages and lanes that are found are those of a slow model" {
   set_time_limit(120s)
-  var rng = random.new(1), moves_with_a_choice = 0
-  for _ in 0..40 {
-    var board = Board.new()
-    for cell in rng.sample(grid.all_cells, 60) {
-      yard = if rng.below(3) == 0 {
-        grid.adjacent(cell).first_items(1) + [cell]
-      } else {
-        copy [cell][..]
+  var rng = random.new(1), moves_with_a_choice = 0, choices_of_green = 0
+  for _ in 0..300 {
+    board = scattered_households(edit rng)
+    for at, household in board.households {
+      for other in board.households[..at] {
+        expect household.lane_to(other).sorted()
+          == village_model.lane_between(household.huts(), other.huts())
       }
-
-      fits = yard.all(inner => grid.adjacent(inner).size == 6)
-        and (yard + huts_around(yard)).all(needed => board.is_open(needed))
-      if fits and board.households.size < 6 { add_household(edit board, :you, yard) }
     }
 
     found =
       villages_closed_by_newest(board).map(village => (village.members.sorted(), village.green))
-    expect found.sorted() == villages_by_trying_all(board)
+    expect found.sorted() == village_model.villages_through(board, board.households.size - 1)
     if found.size > 1 { moves_with_a_choice += 1 }
+    if Set.of(found.map(((members, _)) => members)).size < found.size { choices_of_green += 1 }
   }
 
-  expect moves_with_a_choice >= 5
+  expect moves_with_a_choice >= 50 and choices_of_green >= 5
 }
