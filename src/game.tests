@@ -1,5 +1,6 @@
 import random
 import ./helpers { add_household, at, board_of, huts_around }
+import ./village_model
 
 fn your_turn_on(board: Board) -> Game { Game { board, turn: :you } }
 
@@ -24,6 +25,17 @@ test "a household counts as one neighbor, as far as it reaches" {
   expect [7, 9, 11].map(x => neighbor_count(board, :rival, at(x, 1))) == [1, 1, 0]
   expect neighbor_count(board, :rival, at(6, 2)) == 1  // This touches two of its huts.
   expect not may_build(board, :rival, at(3, 1))
+}
+
+test "a household reaches 2 steps, or 3 if it has 8 huts, or 4 if it has 12" {
+  (yard_length, hut_count, reach) = each((1, 6, 2), (2, 8, 3), (3, 10, 3), (4, 12, 4), (5, 14, 4))
+  var board = Board.new()
+  add_household(edit board, :rival, List.filled_by(yard_length, n => at(3 + 2 * n, 5)))
+  expect board.households[0].huts().size == hut_count
+
+  east_end = 3 + 2 * yard_length
+  expect is_outnumbered(board, :you, at(east_end + 2 * reach, 5))
+  expect not is_outnumbered(board, :you, at(east_end + 2 * reach + 2, 5))
 }
 
 test "a move that closes one ring fuses it at once" {
@@ -51,6 +63,17 @@ test "a move that closes several rings waits for a choice" {
   expect game.board.households == [offers[choice]] and game.turn == :rival
 }
 
+test "a household that closes one village fuses it at once" {
+  var board = Board.new()
+  for yard in [at(3, 1), at(9, 1)] { add_household(edit board, :you, [yard]) }
+  huts = huts_around([at(6, 4)])
+  for cell in huts[1..] { board.build_hut(:you, cell) }
+  var game = your_turn_on(board)
+  game.build(huts[0])
+  expect game.board.villages.map(village => village.green) == [[at(6, 2)]]
+  expect game.turn == :rival and score.total(game.board, :you) == 21 + 66
+}
+
 test "a household that closes several villages waits for another choice" {
   var board = Board.new()
   for yard in [at(3, 1), at(12, 4), at(9, 1)] { add_household(edit board, :you, [yard]) }
@@ -60,6 +83,7 @@ test "a household that closes several villages waits for another choice" {
   game.build(huts[0])
   :choosing_village(offers) = copy game.phase else panic("nothing was offered")
   expect offers.size == 3 and game.turn == :you
+  expect game.choose(3) fails :no_such_offer
 
   choice = each(0..3)
   game.choose(choice)
@@ -117,6 +141,11 @@ fn has_overlooked_ring(board: Board, player: Player) -> Bool {
   grid.Enclosure(loose).inside.any(cell => board.is_open(cell))
 }
 
+fn has_overlooked_village(board: Board, player: Player) -> Bool {
+  village_model.loose_households(board, player)
+    .any(member => not village_model.villages_through(board, member).is_empty())
+}
+
 test "in whole games, no ring is overlooked, no hut is lost, and no score falls" {
   set_time_limit(120s)
   spots = [
@@ -135,6 +164,7 @@ test "in whole games, no ring is overlooked, no hut is lost, and no score falls"
         expect grid.all_cells.all(cell => before.board.hut_owner(cell) != player or huts.has(cell))
         expect score.total(game.board, player) >= score.total(before.board, player)
         expect game.phase is :choosing_household(_) or not has_overlooked_ring(game.board, player)
+        expect game.phase is :choosing_village(_) or not has_overlooked_village(game.board, player)
       }
     }
 

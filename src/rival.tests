@@ -1,12 +1,10 @@
-import ./helpers { at, huts_around }
+import ./helpers { at, huts_around, marked }
 
-// Has `builder` surround `yard` but for one cell, which is returned. The other player builds far
-// away.
-fn nearly_closed(edit current: Game, builder: Player, yard: Cell) -> Cell {
-  var elsewhere = grid.cell_count - 1
-  huts = huts_around([yard])
-  for cell in huts[1..] {
-    if current.turn != builder {
+// Returns a game in which the rival has built on these cells, and you've built in the last rows.
+fn after_rival_builds(cells: [Cell]) -> Game {
+  var current = Game.new(:rival), elsewhere = grid.cell_count - 1
+  for cell in cells {
+    if current.turn == :you {
       current.build(elsewhere)
       elsewhere -= 1
     }
@@ -14,15 +12,40 @@ fn nearly_closed(edit current: Game, builder: Player, yard: Cell) -> Cell {
     current.build(cell)
   }
 
-  huts[0]
+  current
 }
 
 test "it closes a ring that lacks one hut" {
-  var current = Game.new(:rival), rng = random.new(each(0..3))
-  gap = nearly_closed(edit current, :rival, at(5, 3))
+  huts = huts_around([at(5, 3)])
+  var current = after_rival_builds(huts[1..]), rng = random.new(each(0..3))
   current.build(at(24, 0))
   act(edit current, each(Skill.keen, Skill.ruthless), edit rng)
-  expect current.board.ground[gap] == :fence(:rival)
+  expect current.board.ground[huts[0]] == :fence(:rival)
+}
+
+test "it takes the largest household, if none leads to a village" {
+  huts = marked(
+    """
+      . o o . .
+       o . o . .
+      . . o o .
+       o . . o .
+      . o o o .
+      """,
+    'o',
+  )
+  var current = after_rival_builds(huts + [at(2, 2)]), rng = random.new(1)
+  expect current.offer_count() == 3
+  act(edit current, each(Skill.all), edit rng)
+  expect score.total(current.board, :rival) == 14
+}
+
+test "it takes the village that scores most" {
+  huts = [at(3, 1), at(12, 4), at(9, 1), at(6, 4)].flat_map(yard => huts_around([yard]))
+  var current = after_rival_builds(huts), rng = random.new(1)
+  expect current.offer_count() == 3  // Two are worth 66.
+  act(edit current, each(Skill.all), edit rng)
+  expect score.total(current.board, :rival) == 28 + 90
 }
 
 fn play_out(yours: Skill, rivals: Skill, seed: Int) -> Game {
