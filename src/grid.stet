@@ -39,7 +39,44 @@ pub fn step(cell: Cell, direction: Direction) -> Cell? {
 const adjacent_cells: List<List<Cell>> =
   all_cells.map(cell => Direction.all.filter_map(direction => step(cell, direction)))
 
-pub fn adjacent(cell: Cell) -> [Cell] { adjacent_cells[cell] }
+// The build works this out, since the prover doesn't look inside the table.
+const adjacent_cells_are_right: Bool = lists_just_the_next_cells(adjacent_cells)
+
+fn lists_just_the_next_cells(lists: [List<Cell>]) -> Bool {
+  lists.size == cell_count and every cell in 0..cell_count {
+    every other in 0..cell_count { lists[cell].has(other) == (distance(cell, other) == 1) }
+  }
+}
+
+pub fn adjacent(cell: Cell) -> [Cell] {
+  claim every other: Cell { result.has(other) == touches(cell, other) }
+
+  prove adjacent_cells_are_right
+  adjacent_cells[cell]
+}
+
+pub spec fn touches(cell: Cell, other: Cell) -> Bool {
+  opaque
+  distance(cell, other) == 1
+}
+
+pub proof fn touching_is_mutual(cell: Cell, other: Cell) {
+  about touches(cell, other)
+  claim touches(cell, other) == touches(other, cell)
+  claim not touches(cell, cell)
+}
+
+// Each cell touches the one before it and the one after it, and the last touches the first. No
+// other two touch, and none comes twice.
+pub spec fn is_ring(cells: [Cell]) -> Bool {
+  cells.size >= 3 and every later in 0..cells.size {
+    every earlier in 0..later {
+      cells[earlier] != cells[later]
+        and touches(cells[earlier], cells[later])
+          == (later == earlier + 1 or (earlier == 0 and later == cells.size - 1))
+    }
+  }
+}
 
 // Returns the fewest steps from one cell to the other.
 pub fn distance(from: Cell, to: Cell) -> Int {

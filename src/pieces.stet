@@ -15,11 +15,14 @@ pub type Household {
   pub readonly fence: Enclosure,
   pub readonly yard: List<Cell>,
 }
+  claim grid.is_ring(@fence.wall)
   claim not @yard.is_empty()
   claim every cell in @yard { @fence.inside.has(cell) }
 
 // Returns none if the huts enclose no open ground.
 pub fn Household.around(owner: Player, huts: [Cell], is_open: fn(Cell) -> Bool) -> Household? {
+  proved require grid.is_ring(huts)
+
   fence = Enclosure(huts)
   yard = fence.inside.filter(cell => is_open(cell))
   if yard.is_empty() { none } else { Household { owner, fence, yard } }

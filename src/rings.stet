@@ -13,14 +13,29 @@ pub fn households_closed_by(board: Board, owner: Player, cell: Cell) -> List<Hou
   found.sorted_by(household => household.huts().size)
 }
 
+// Each cell touches the one before it and no earlier one, and none comes twice.
+spec fn is_chain(cells: [Cell]) -> Bool {
+  cells.size >= 1 and every later in 0..cells.size {
+    every earlier in 0..later {
+      cells[earlier] != cells[later]
+        and grid.touches(cells[earlier], cells[later]) == (later == earlier + 1)
+    }
+  }
+}
+
 fn extend_hut_chain(
   board: Board,
   owner: Player,
   edit chain: List<Cell>,
   edit found: List<Household>,
 ) {
+  proved require is_chain(chain)
+  claim chain == old chain
+
   last = chain.size - 1
   for next in grid.adjacent(chain[last]) {
+    invariant chain == old chain
+
     if not board.has_loose_hut(owner, next) or chain.has(next) { continue }
     around = grid.adjacent(next)
     if last > 0 and chain[1..last].any(hut => around.has(hut)) { continue }

@@ -40,10 +40,9 @@ const yard_shapes: List<List<Direction>> = [
   [:east, :south_east, :south_west, :west, :north_west, :north_east],
 ]
 
-data Plan { huts: List<Cell>, yard: List<Cell> }
-
-fn plan_at(cell: Cell, shape: [Direction]) -> Plan? {
-  var yard: List<Cell> = [cell], huts = List<Cell>()
+// Returns the household that this shape would make on an empty plain, or none if it doesn't fit.
+fn plan_at(cell: Cell, shape: [Direction]) -> Household? {
+  var yard: List<Cell> = [cell], huts = List<Cell>(), board = Board.new()
   for direction in shape { yard.push(try grid.step(cell, direction)) }
   for inner in yard {
     for direction in Direction.all {
@@ -52,10 +51,11 @@ fn plan_at(cell: Cell, shape: [Direction]) -> Plan? {
     }
   }
 
-  Plan { huts, yard }
+  for hut in huts { board.build_hut(:rival, hut) }
+  rings.households_closed_by(board, :rival, huts[0])[0]
 }
 
-const plans: List<Plan> =
+const plans: List<Household> =
   grid.all_cells.flat_map(cell => yard_shapes.filter_map(shape => plan_at(cell, shape)))
 
 // Returns the points for a household, and for the village that it would close or lead toward.
@@ -94,14 +94,14 @@ fn prospects(current: Game, player: Player, skill: Skill) -> Prospects {
   is_allowed = grid.all_cells.map(cell => game.may_build(board, player, cell))
   var best = [0.0; cell_count], sum = [0.0; cell_count], as_yard = [0.0; cell_count]
   for plan in plans {
-    if not plan.huts.all(cell => board.is_open(cell) or board.has_loose_hut(player, cell)) {
+    if not plan.huts().all(cell => board.is_open(cell) or board.has_loose_hut(player, cell)) {
       continue
     }
 
-    missing = plan.huts.filter(cell => board.is_open(cell))
+    missing = plan.huts().filter(cell => board.is_open(cell))
     spare_huts = current.side(player).huts_left - missing.size
     if spare_huts < 0 { continue }
-    household = Household.around(player, plan.huts, cell => board.is_open(cell)) else continue
+    household = Household.around(player, plan.huts(), cell => board.is_open(cell)) else continue
 
     promise = worth(board, household, spare_huts, skill) * missing_hut_discount.powi(missing.size)
       * outnumbered_discount.powi(missing.count(cell => not is_allowed[cell]))
