@@ -66,14 +66,24 @@ pub fn Board.hut_owner(self, cell: Cell) -> Player? {
 }
 
 pub fn Board.build_hut(edit self, owner: Player, cell: Cell) {
-  require @is_open(cell)
+  require @is_open(cell)  // This is for tests, which aren't proved.
+  proved require @is_open(cell)
 
   @ground[cell] = :hut(owner)
 }
 
+pub spec fn Board.can_fuse_household(self, household: Household) -> Bool {
+  household.huts().all(cell => @has_loose_hut(household.owner, cell))
+    and household.yard.all(cell => @is_open(cell))
+}
+
+pub spec fn Board.can_fuse_village(self, village: Village) -> Bool {
+  village.members.all(member => @has_loose_household(village.owner, member))
+    and village.green.all(cell => @is_open(cell))
+}
+
 pub fn Board.fuse_household(edit self, household: Household) {
-  require household.huts().all(cell => @has_loose_hut(household.owner, cell))
-  require household.yard.all(cell => @is_open(cell))
+  proved require @can_fuse_household(household)
   claim every cell: Cell { @hut_owner(cell) == (old self).hut_owner(cell) }
   claim @households == old @households + [household] and @villages == old @villages
 
@@ -86,8 +96,7 @@ pub fn Board.fuse_household(edit self, household: Household) {
 }
 
 pub fn Board.fuse_village(edit self, village: Village) {
-  require village.members.all(member => @has_loose_household(village.owner, member))
-  require village.green.all(cell => @is_open(cell))
+  proved require @can_fuse_village(village)
   claim every cell: Cell { @hut_owner(cell) == (old self).hut_owner(cell) }
   claim @villages == old @villages + [village] and @households == old @households
 

@@ -26,6 +26,13 @@ pub type Game {
   pub readonly phase: Phase = :building,
   pub readonly sides: [Side; 2] = [Side {}, Side {}],
 }
+  // Every ring on offer is the chooser's, and is made of loose pieces around open ground.
+  claim if @phase is :choosing_household(offers) {
+    every offer in offers { offer.owner == @turn and @board.can_fuse_household(offer) }
+  }
+  claim if @phase is :choosing_village(offers) {
+    every offer in offers { offer.owner == @turn and @board.can_fuse_village(offer) }
+  }
 
 pub fn Game.new(first: Player) -> Game { Game { board: Board.new(), turn: first } }
 
@@ -46,8 +53,8 @@ pub fn may_build(board: Board, player: Player, cell: Cell) -> Bool {
   board.is_open(cell) and not is_outnumbered(board, player, cell)
 }
 
-fn Game.can_move(self, player: Player) -> Bool {
-  @side(player).huts_left > 0 and grid.all_cells.any(cell => may_build(@board, player, cell))
+fn can_move(board: Board, sides: [Side; 2], player: Player) -> Bool {
+  sides[Int(player)].huts_left > 0 and grid.all_cells.any(cell => may_build(board, player, cell))
 }
 
 // Builds a hut for the player whose turn it is. If that closes just one ring, it fuses at once.
@@ -75,14 +82,15 @@ pub fn Game.build(edit self, cell: Cell) {
   if not @board.is_open(cell) { fail Refusal.taken }
   if is_outnumbered(@board, @turn, cell) { fail Refusal.outnumbered }
 
-  @board.build_hut(@turn, cell)
   @sides[Int(@turn)] = Side { huts_left: @side(@turn).huts_left - 1, last_move: Move { cell } }
+  @board.build_hut(@turn, cell)
 
   offers = rings.households_closed_by(@board, @turn, cell)
-  match offers.size {
-    0 => @end_turn()
-    1 => @fuse_household(offers[0])
-    else => @phase = :choosing_household(offers)
+  if offers.is_empty() {
+    (@turn, @phase) = next_turn(@board, @sides, @turn)
+  } else {
+    @phase = :choosing_household(offers)
+    if @phase is :choosing_household([only]) { @fuse_household(only) }
   }
 }
 
@@ -118,27 +126,33 @@ pub fn Game.offer_count(self) -> Size {
 }
 
 fn Game.fuse_household(edit self, household: Household) {
+  proved require household.owner == @turn and @board.can_fuse_household(household)
+
   @board.fuse_household(household)
   if edit @sides[Int(@turn)].last_move is some(move) { move.household = household }
 
   offers = rings.villages_closed_by_newest(@board)
-  match offers.size {
-    0 => @end_turn()
-    1 => @fuse_village(offers[0])
-    else => @phase = :choosing_village(offers)
+  if offers.is_empty() {
+    (@turn, @phase) = next_turn(@board, @sides, @turn)
+  } else {
+    @phase = :choosing_village(offers)
+    if @phase is :choosing_village([only]) { @fuse_village(only) }
   }
 }
 
 fn Game.fuse_village(edit self, village: Village) {
+  proved require @board.can_fuse_village(village)
+
   @board.fuse_village(village)
   if edit @sides[Int(@turn)].last_move is some(move) { move.village = village }
-  @end_turn()
+  (@turn, @phase) = next_turn(@board, @sides, @turn)
 }
 
-// A player who can't build is skipped.
-fn Game.end_turn(edit self) {
-  if @can_move(@turn.other()) { @turn = @turn.other() }
-  @phase = if @can_move(@turn) { :building } else { :over }
+// A player who can't build is skipped. This isn't a method, since the Game's claims don't hold
+// until it has the answer.
+fn next_turn(board: Board, sides: [Side; 2], mover: Player) -> (Player, Phase) {
+  if can_move(board, sides, mover.other()) { return (mover.other(), :building) }
+  (mover, if can_move(board, sides, mover) { :building } else { :over })
 }
 
 // Returns none for a tie.

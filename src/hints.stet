@@ -72,6 +72,8 @@ pub fn about_offer(current: Game, offer: Size) -> Text {
 
 // Returns whether fusing this household would go on to close a village.
 pub fn leads_to_village(board: Board, household: Household) -> Bool {
+  proved require board.can_fuse_household(household)
+
   var after = copy board
   after.fuse_household(household)
   not rings.villages_closed_by_newest(after).is_empty()

@@ -8,13 +8,23 @@ import ./pieces { Household, Player, Village }
 //
 // Each hut of a ring touches exactly two others of it, so a loop with a shortcut isn't a ring.
 pub fn households_closed_by(board: Board, owner: Player, cell: Cell) -> List<Household> {
+  claim every household in result { is_closed_by(board, owner, cell, household) }
+
   var chain: List<Cell> = [cell], found = List<Household>()
   extend_hut_chain(board, owner, edit chain, edit found)
   found.sorted_by(household => household.huts().size)
 }
 
+// The household's ring starts at `cell` and goes on through loose huts, and its yard is open.
+pub spec fn is_closed_by(board: Board, owner: Player, cell: Cell, household: Household) -> Bool {
+  household.owner == owner
+    and household.huts()[0] == cell
+    and household.huts().all(hut => hut == cell or board.has_loose_hut(owner, hut))
+    and household.yard.all(inner => board.is_open(inner))
+}
+
 // Each cell touches the one before it and no earlier one, and none comes twice.
-spec fn is_chain(cells: [Cell]) -> Bool {
+spec fn is_hut_chain(cells: [Cell]) -> Bool {
   cells.size >= 1 and every later in 0..cells.size {
     every earlier in 0..later {
       cells[earlier] != cells[later]
@@ -29,12 +39,16 @@ fn extend_hut_chain(
   edit chain: List<Cell>,
   edit found: List<Household>,
 ) {
-  proved require is_chain(chain)
+  proved require is_hut_chain(chain)
+  proved require every hut in chain { hut == chain[0] or board.has_loose_hut(owner, hut) }
+  proved require every household in found { is_closed_by(board, owner, chain[0], household) }
   claim chain == old chain
+  claim every household in found { is_closed_by(board, owner, chain[0], household) }
 
   last = chain.size - 1
   for next in grid.adjacent(chain[last]) {
     invariant chain == old chain
+    invariant every household in found { is_closed_by(board, owner, chain[0], household) }
 
     if not board.has_loose_hut(owner, next) or chain.has(next) { continue }
     around = grid.adjacent(next)
@@ -56,14 +70,31 @@ fn extend_hut_chain(
 // Returns every village that the newest household closes, smallest first.
 pub fn villages_closed_by_newest(board: Board) -> List<Village> {
   require not board.households.is_empty()
+  proved require not board.villages.any(village => village.members.has(board.households.size - 1))
+  claim every village in result { is_closed_by_newest(board, village) }
 
   var chain: List<Size> = [board.households.size - 1], found = List<Village>()
   extend_household_chain(board, edit chain, edit found)
   found.sorted_by(village => (village.members.size, village.green.size))
 }
 
+pub spec fn is_closed_by_newest(board: Board, village: Village) -> Bool {
+  village.members.first() == board.households.size - 1 and board.can_fuse_village(village)
+}
+
+// It starts at the newest household, and goes on through loose ones of the same owner.
+spec fn is_household_chain(board: Board, chain: [Size]) -> Bool {
+  chain.first() == board.households.size - 1
+    and chain.all(member => board.has_loose_household(board.households[chain[0]].owner, member))
+}
+
 // Unlike huts, households may have shortcuts between them, since their reach makes those common.
 fn extend_household_chain(board: Board, edit chain: List<Size>, edit found: List<Village>) {
+  proved require is_household_chain(board, chain)
+  proved require every village in found { is_closed_by_newest(board, village) }
+  claim chain == old chain
+  claim every village in found { is_closed_by_newest(board, village) }
+
   first = board.households[chain[0]]
   last = board.households[chain[chain.size - 1]]
   if chain.size >= 3
@@ -74,6 +105,9 @@ fn extend_household_chain(board: Board, edit chain: List<Size>, edit found: List
   }
 
   for next, household in board.households {
+    invariant chain == old chain
+    invariant every village in found { is_closed_by_newest(board, village) }
+
     if board.has_loose_household(first.owner, next)
         and not chain.has(next)
         and last.is_neighbor_of(household) {

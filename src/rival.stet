@@ -42,17 +42,17 @@ const yard_shapes: List<List<Direction>> = [
 
 // Returns the household that this shape would make on an empty plain, or none if it doesn't fit.
 fn plan_at(cell: Cell, shape: [Direction]) -> Household? {
-  var yard: List<Cell> = [cell], huts = List<Cell>(), board = Board.new()
+  var yard: List<Cell> = [cell], board = Board.new()
   for direction in shape { yard.push(try grid.step(cell, direction)) }
   for inner in yard {
     for direction in Direction.all {
       next = try grid.step(inner, direction)
-      if not yard.has(next) { huts.push_unique(next) }
+      if not yard.has(next) and board.is_open(next) { board.build_hut(:rival, next) }
     }
   }
 
-  for hut in huts { board.build_hut(:rival, hut) }
-  rings.households_closed_by(board, :rival, huts[0])[0]
+  hut = grid.all_cells.first_where(built => not board.is_open(built)) else panic("a ring has huts")
+  rings.households_closed_by(board, :rival, hut)[0]
 }
 
 const plans: List<Household> =
@@ -61,6 +61,12 @@ const plans: List<Household> =
 // Returns the points for a household, and for the village that it would close or lead toward.
 // `spare_huts` is how many its owner would have left.
 fn worth(board: Board, household: Household, spare_huts: Int, skill: Skill) -> F64 {
+  proved require every cell in household.huts() {
+    board.is_open(cell) or board.has_loose_hut(household.owner, cell)
+  }
+
+  proved require every cell in household.yard { board.is_open(cell) }
+
   points = F64(score.of_household(household))
   var partners = List<Int>()
   for at, other in board.households {
