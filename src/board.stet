@@ -37,6 +37,9 @@ pub type Board {
     }
   }
 
+  // A village has three or more different households, each a neighbor of the next.
+  claim every village in @villages { pieces.is_household_ring(@households, village.members) }
+
   // A village is made of its owner's households, and its green stays empty.
   claim every village in @villages {
     every member in village.members {
@@ -78,7 +81,8 @@ pub spec fn Board.can_fuse_household(self, household: Household) -> Bool {
 }
 
 pub spec fn Board.can_fuse_village(self, village: Village) -> Bool {
-  village.members.all(member => @has_loose_household(village.owner, member))
+  pieces.is_household_ring(@households, village.members)
+    and village.members.all(member => @has_loose_household(village.owner, member))
     and village.green.all(cell => @is_open(cell))
 }
 

@@ -37,7 +37,11 @@ table reach_of(hut_count: Size) -> Int {
   else   => 4
 }
 
-pub fn Household.reach(self) -> Int { reach_of(@huts().size) }
+pub fn Household.reach(self) -> Int {
+  claim result == if @huts().size >= 12 { 4 } else if @huts().size >= 8 { 3 } else { 2 }
+
+  reach_of(@huts().size)
+}
 
 pub fn Household.distance_to(self, cell: Cell) -> Int {
   @huts().map(hut => grid.distance(hut, cell)).min() else panic("a ring has huts")
@@ -49,8 +53,33 @@ pub fn Household.reaches(self, cell: Cell) -> Bool {
 
 // It's enough that one of the two reaches the other's fence.
 pub fn Household.is_neighbor_of(self, other: Household) -> Bool {
+  claim result == are_neighbors(self, other)
+
   reach = max(@reach(), other.reach())
   @huts().any(hut => other.huts().any(theirs => grid.distance(hut, theirs) <= reach))
+}
+
+pub spec fn are_neighbors(household: Household, other: Household) -> Bool {
+  opaque
+  other.huts().any(hut => household.reaches(hut)) or household.huts().any(hut => other.reaches(hut))
+}
+
+// The members are different households, and each is a neighbor of the next.
+pub spec fn is_household_chain(households: [Household], members: [Size]) -> Bool {
+  members.all(member => member < households.size)
+    and (every later in 0..members.size {
+      every earlier in 0..later { members[earlier] != members[later] }
+    })
+    and every at in 1..members.size {
+      are_neighbors(households[members[at - 1]], households[members[at]])
+    }
+}
+
+// A chain of three or more, whose last household is a neighbor of its first.
+pub spec fn is_household_ring(households: [Household], members: [Size]) -> Bool {
+  members.size >= 3
+    and is_household_chain(households, members)
+    and are_neighbors(households[members[members.size - 1]], households[members[0]])
 }
 
 // Returns the cells between two fences where they're closest. It has every shortest way across, so

@@ -83,14 +83,15 @@ pub spec fn is_closed_by_newest(board: Board, village: Village) -> Bool {
 }
 
 // It starts at the newest household, and goes on through loose ones of the same owner.
-spec fn is_household_chain(board: Board, chain: [Size]) -> Bool {
-  chain.first() == board.households.size - 1
+spec fn is_chain_from_newest(board: Board, chain: [Size]) -> Bool {
+  pieces.is_household_chain(board.households, chain)
+    and chain.first() == board.households.size - 1
     and chain.all(member => board.has_loose_household(board.households[chain[0]].owner, member))
 }
 
 // Unlike huts, households may have shortcuts between them, since their reach makes those common.
 fn extend_household_chain(board: Board, edit chain: List<Size>, edit found: List<Village>) {
-  proved require is_household_chain(board, chain)
+  proved require is_chain_from_newest(board, chain)
   proved require every village in found { is_closed_by_newest(board, village) }
   claim chain == old chain
   claim every village in found { is_closed_by_newest(board, village) }
