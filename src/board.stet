@@ -68,6 +68,11 @@ pub fn Board.hut_owner(self, cell: Cell) -> Player? {
   if @ground[cell] is :hut(owner) | :fence(owner) { owner } else { none }
 }
 
+// Every ring that had fused on the earlier board is still there, just as it was.
+pub spec fn Board.keeps_rings_of(self, earlier: Board) -> Bool {
+  earlier.households.is_prefix_of(@households) and earlier.villages.is_prefix_of(@villages)
+}
+
 pub fn Board.build_hut(edit self, owner: Player, cell: Cell) {
   require @is_open(cell)  // This is for tests, which aren't proved.
   proved require @is_open(cell)

@@ -34,6 +34,14 @@ pub type Game {
     every offer in offers { offer.owner == @turn and @board.can_fuse_village(offer) }
   }
 
+  // Nothing undoes a ring that has fused, or lowers a score.
+  claim every method { @board.keeps_rings_of(old @board) }
+  claim every method {
+    every player: Player {
+      score.points(@board, player) >= score.points(old @board, player)
+    }
+  }
+
 pub fn Game.new(first: Player) -> Game { Game { board: Board.new(), turn: first } }
 
 pub fn Game.side(self, player: Player) -> read Side { @sides[Int(player)] }
@@ -157,6 +165,10 @@ fn next_turn(board: Board, sides: [Side; 2], mover: Player) -> (Player, Phase) {
 
 // Returns none for a tie.
 pub fn Game.leader(self) -> Player? {
+  claim every player: Player {
+    (result == player) == (score.points(@board, player) > score.points(@board, player.other()))
+  }
+
   lead = score.total(@board, :you) - score.total(@board, :rival)
   if lead > 0 { :you } else if lead < 0 { :rival } else { none }
 }
