@@ -34,6 +34,14 @@ pub type Game {
     every offer in offers { offer.owner == @turn and @board.can_fuse_village(offer) }
   }
 
+  // Whoever has the turn has something to do, and the game is over only when nobody can build.
+  claim if @phase is :choosing_household(offers) { not offers.is_empty() }
+  claim if @phase is :choosing_village(offers) { not offers.is_empty() }
+  claim if @phase is :building { can_move(@board, @sides, @turn) }
+  claim if @phase is :over {
+    every player: Player { not can_move(@board, @sides, player) }
+  }
+
   // Nothing undoes a ring that has fused, or lowers a score.
   claim every method { @board.keeps_rings_of(old @board) }
   claim every method {
@@ -45,6 +53,25 @@ pub type Game {
 pub fn Game.new(first: Player) -> Game { Game { board: Board.new(), turn: first } }
 
 pub fn Game.side(self, player: Player) -> read Side { @sides[Int(player)] }
+
+// A bound on the decisions that are still to come. Each hut is built, and may then need a choice
+// of household and a choice of village.
+pub spec fn Game.decisions_left(self) -> Int {
+  claim result >= 0
+
+  choices = match @phase {
+    :choosing_household(_) => 2
+    :choosing_village(_) => 1
+    :building | :over => 0
+  }
+
+  3 * (@side(:you).huts_left + @side(:rival).huts_left) + choices
+}
+
+// The mover keeps the turn while there's a ring to choose, or if the other player can't build.
+spec fn Game.follows_move_by(self, mover: Player) -> Bool {
+  (@turn == mover) == (@offer_count() > 0 or not can_move(@board, @sides, mover.other()))
+}
 
 // Counts a player's pieces that are neighbors of a cell. A household is one piece, however many of
 // its huts are near.
@@ -62,6 +89,9 @@ pub fn may_build(board: Board, player: Player, cell: Cell) -> Bool {
 }
 
 fn can_move(board: Board, sides: [Side; 2], player: Player) -> Bool {
+  claim result
+    == (sides[Int(player)].huts_left > 0 and any cell: Cell { may_build(board, player, cell) })
+
   sides[Int(player)].huts_left > 0 and grid.all_cells.any(cell => may_build(board, player, cell))
 }
 
@@ -86,6 +116,9 @@ pub fn Game.build(edit self, cell: Cell) {
 
   claim @side((old @turn).other()).huts_left == (old self).side((old @turn).other()).huts_left
 
+  claim if succeeds { @decisions_left() < (old self).decisions_left() }
+  claim if succeeds { @follows_move_by(old @turn) }
+
   if @phase is not :building { fail Refusal.not_now }
   if not @board.is_open(cell) { fail Refusal.taken }
   if is_outnumbered(@board, @turn, cell) { fail Refusal.outnumbered }
@@ -107,6 +140,9 @@ pub fn Game.choose(edit self, offer: Size) {
   claim succeeds == (offer < (old self).offer_count())
   claim if fails { identical(self, old self) }
   claim every cell: Cell { @board.hut_owner(cell) == (old @board).hut_owner(cell) }
+  claim every player: Player { @side(player).huts_left == (old self).side(player).huts_left }
+  claim if succeeds { @decisions_left() < (old self).decisions_left() }
+  claim if succeeds { @follows_move_by(old @turn) }
 
   // The ring that's chosen fuses, and no other of its size does.
   claim if succeeds and (old @phase) is :choosing_household(offers) {
