@@ -20,6 +20,7 @@ pub type App {
   first_player: Player = :you,
   rng: Rng,
 }
+  claim @offer == 0 or (@game.turn == :you and @offer < @game.offer_count())
 
 pub fn App.new(take first_game: Game, seed: u64) -> App {
   App { game: first_game, rng: random.new(seed) }
@@ -67,6 +68,22 @@ pub fn App.press_arrow(edit self, arrow: Arrow) {
 pub fn App.confirm(edit self) {
   // You can't make the rival's move for it.
   claim if (old @game).turn == :rival { identical(@game, old @game) }
+
+  // The hut goes at the cursor, and the ring that fuses is the one that's selected.
+  claim if (old @game.turn) == :you {
+    match old @game.phase {
+      :building => if game.may_build(old @game.board, :you, old @cursor) {
+        @game.board.hut_owner(old @cursor) == :you
+      } else {
+        identical(@game, old @game) and @refusal is not none
+      }
+      :choosing_household(offers) =>
+        @game.board.households == (old @game).board.households + [offers[old @offer]]
+      :choosing_village(offers) =>
+        @game.board.villages == (old @game).board.villages + [offers[old @offer]]
+      :over => identical(@game, old @game)
+    }
+  }
 
   if @game.turn == :rival { return }
   @refusal = none

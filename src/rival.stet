@@ -124,10 +124,14 @@ fn prospects(current: Game, player: Player, skill: Skill) -> Prospects {
 }
 
 fn best_cell(current: Game, skill: Skill, edit rng: Rng) -> Cell {
+  claim game.may_build(current.board, current.turn, result)
+
   own = prospects(current, current.turn, skill)
   theirs = prospects(current, current.turn.other(), skill)
   var rated = List<(Cell, F64)>()
   for cell in grid.all_cells {
+    invariant every pair in rated { game.may_build(current.board, current.turn, pair.0) }
+
     if not game.may_build(current.board, current.turn, cell) { continue }
     spoiled = max(theirs.as_hut[cell], theirs.as_yard[cell])
     value = own.as_hut[cell] - own.as_yard[cell] + skill.spite * spoiled
@@ -141,6 +145,19 @@ fn best_cell(current: Game, skill: Skill, edit rng: Rng) -> Cell {
 // Makes the next decision for the player whose turn it is.
 pub fn act(edit current: Game, skill: Skill, edit rng: Rng) {
   require current.phase is not :over
+
+  // It's never refused, and it doesn't spend its opponent's huts.
+  claim succeeds and current.decisions_left() < (old current).decisions_left()
+  claim current.side((old current.turn).other()).huts_left
+    == (old current).side((old current.turn).other()).huts_left
+
+  // No village on offer scores more than the one that it takes.
+  claim if (old current.phase) is :choosing_village(offers) {
+    current.board.villages.last() is some(taken) and every offer in offers {
+      score.village_points(current.board.households, offer)
+        <= score.village_points(current.board.households, taken)
+    }
+  }
 
   spare_huts = current.side(current.turn).huts_left
   choice = match current.phase {
