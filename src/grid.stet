@@ -96,6 +96,10 @@ pub type Enclosure { pub readonly wall: List<Cell>, pub readonly inside: List<Ce
     }
   }
 
+pub spec fn same_cells(cells: [Cell], others: [Cell]) -> Bool {
+  every cell: Cell { cells.has(cell) == others.has(cell) }
+}
+
 type Zone = wall | inside | outside
 
 fn is_sheltered(cell: Cell, zones: [Zone; cell_count]) -> Bool {
@@ -106,9 +110,17 @@ fn is_sheltered(cell: Cell, zones: [Zone; cell_count]) -> Bool {
 pub fn Enclosure.new(wall: [Cell]) -> Enclosure {
   claim result.wall == wall
 
+  // It misses nothing that this wall cuts off.
+  claim every other: Enclosure {
+    if same_cells(other.wall, wall) {
+      every cell in other.inside { result.inside.has(cell) }
+    }
+  }
+
   var zones: [Zone; cell_count] = [:inside; cell_count]
   for at, cell in wall {
     invariant every other: Cell { (zones[other] == :wall) == wall[..at].has(other) }
+    invariant every other: Cell { zones[other] != :outside }
 
     zones[cell] = :wall
   }
@@ -116,10 +128,21 @@ pub fn Enclosure.new(wall: [Cell]) -> Enclosure {
   // The outside floods in from the edge, until a pass finds nothing more.
   loop {
     invariant every cell: Cell { (zones[cell] == :wall) == wall.has(cell) }
+    invariant every other: Enclosure {
+      if same_cells(other.wall, wall) {
+        every inner in other.inside { zones[inner] == :inside }
+      }
+    }
 
     var inside = List<Cell>(), has_spread = false
     for cell in 0..cell_count {
       invariant every other: Cell { (zones[other] == :wall) == wall.has(other) }
+      invariant every other: Enclosure {
+        if same_cells(other.wall, wall) {
+          every inner in other.inside { zones[inner] == :inside }
+        }
+      }
+
       invariant every other: Cell {
         inside.has(other) == (other < cell and zones[other] == :inside)
       }

@@ -22,6 +22,20 @@ pub type Household {
 // Returns none if the huts enclose no open ground.
 pub fn Household.around(owner: Player, huts: [Cell], is_open: fn(Cell) -> Bool) -> Household? {
   proved require grid.is_ring(huts)
+  claim if result is some(household) {
+    household.owner == owner
+      and household.huts() == huts
+      and household.yard.all(cell => is_open(cell))
+  }
+
+  // The yard has all the open ground that the huts cut off.
+  claim every other: Enclosure {
+    if grid.same_cells(other.wall, huts) {
+      every cell in other.inside {
+        if is_open(cell) { result is some(household) and household.yard.has(cell) }
+      }
+    }
+  }
 
   fence = Enclosure(huts)
   yard = fence.inside.filter(cell => is_open(cell))
