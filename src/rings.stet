@@ -1,4 +1,6 @@
 // Finds the rings that a new piece closes.
+part proofs/rings
+
 import ./board { Board }
 import ./grid { Cell }
 import ./pieces { Household, Player, Village }
@@ -10,8 +12,25 @@ import ./pieces { Household, Player, Village }
 pub fn households_closed_by(board: Board, owner: Player, cell: Cell) -> List<Household> {
   claim every household in result { is_closed_by(board, owner, cell, household) }
 
+  // No ring is left out, wherever its list starts and whichever way it runs.
+  claim every ring: List<Cell> {
+    if is_ring_through(board, owner, cell, ring) {
+      result.any(household => grid.same_cells(household.huts(), ring))
+    }
+  }
+
   var chain: List<Cell> = [cell], found = List<Household>()
   extend_hut_chain(board, owner, edit chain, edit found)
+  prove every ring: List<Cell> {
+    if is_ring_through(board, owner, cell, ring) {
+      found.any(household => grid.same_cells(household.huts(), ring))
+    }
+  } by {
+    listed = as_searched(ring, cell)
+    prove is_ring_through(board, owner, cell, listed)
+    prove is_found(listed, found)
+  }
+
   found.sorted_by(household => household.huts().size)
 }
 
@@ -23,14 +42,14 @@ pub spec fn is_closed_by(board: Board, owner: Player, cell: Cell, household: Hou
     and household.yard.all(inner => board.is_open(inner))
 }
 
-// Each cell touches the one before it and no earlier one, and none comes twice.
-spec fn is_hut_chain(cells: [Cell]) -> Bool {
-  cells.size >= 1 and every later in 0..cells.size {
-    every earlier in 0..later {
-      cells[earlier] != cells[later]
-        and grid.touches(cells[earlier], cells[later]) == (later == earlier + 1)
+// With a hut on `cell`, these would be a ring of `owner`'s loose huts around some open ground.
+pub spec fn is_ring_through(board: Board, owner: Player, cell: Cell, ring: [Cell]) -> Bool {
+  grid.is_ring(ring)
+    and ring.has(cell)
+    and ring.all(hut => hut == cell or board.has_loose_hut(owner, hut))
+    and any enclosure: grid.Enclosure {
+      grid.same_cells(enclosure.wall, ring) and enclosure.inside.any(inner => board.is_open(inner))
     }
-  }
 }
 
 fn extend_hut_chain(
@@ -44,11 +63,28 @@ fn extend_hut_chain(
   proved require every household in found { is_closed_by(board, owner, chain[0], household) }
   claim chain == old chain
   claim every household in found { is_closed_by(board, owner, chain[0], household) }
+  claim (old found).is_prefix_of(found)
+  claim every ring: List<Cell> {
+    if continues(board, owner, chain, ring) { is_found(ring, found) }
+  }
 
   last = chain.size - 1
-  for next in grid.adjacent(chain[last]) {
+  steps = grid.adjacent(chain[last])
+  prove every ring: List<Cell> {
+    if continues(board, owner, chain, ring) {
+      chain.size < ring.size and steps.has(ring[chain.size])
+    }
+  }
+
+  for at, next in steps {
     invariant chain == old chain
     invariant every household in found { is_closed_by(board, owner, chain[0], household) }
+    invariant (old found).is_prefix_of(found)
+    invariant every ring: List<Cell> {
+      if continues(board, owner, old chain, ring) and steps[..at].has(ring[last + 1]) {
+        is_found(ring, found)
+      }
+    }
 
     if not board.has_loose_hut(owner, next) or chain.has(next) { continue }
     around = grid.adjacent(next)
