@@ -109,6 +109,13 @@ pub fn villages_closed_by_newest(board: Board) -> List<Village> {
   proved require not board.villages.any(village => village.members.has(board.households.size - 1))
   claim every village in result { is_closed_by_newest(board, village) }
 
+  // No ring of households is left out, and nor is any green that some order of them has.
+  claim every ring: List<Size> {
+    if is_ring_from_newest(board, ring) and village_of(board, ring) returns some(village) {
+      has_village(result, village)
+    }
+  }
+
   var chain: List<Size> = [board.households.size - 1], found = List<Village>()
   extend_household_chain(board, edit chain, edit found)
   found.sorted_by(village => (village.members.size, village.green.size))
@@ -116,6 +123,20 @@ pub fn villages_closed_by_newest(board: Board) -> List<Village> {
 
 pub spec fn is_closed_by_newest(board: Board, village: Village) -> Bool {
   village.members.first() == board.households.size - 1 and board.can_fuse_village(village)
+}
+
+spec fn is_ring_from_newest(board: Board, ring: [Size]) -> Bool {
+  is_chain_from_newest(board, ring) and pieces.is_household_ring(board.households, ring)
+}
+
+spec fn has_village(villages: [Village], village: Village) -> Bool {
+  villages.any(
+    other => is_permutation(other.members, village.members) and other.green == village.green
+  )
+}
+
+fn village_of(board: Board, ring: [Size]) -> Village? {
+  Village.around(board.households, ring, cell => board.is_open(cell))
 }
 
 // It starts at the newest household, and goes on through loose ones of the same owner.
@@ -131,12 +152,20 @@ fn extend_household_chain(board: Board, edit chain: List<Size>, edit found: List
   proved require every village in found { is_closed_by_newest(board, village) }
   claim chain == old chain
   claim every village in found { is_closed_by_newest(board, village) }
+  claim (old found).is_prefix_of(found)
+  claim every ring: List<Size> {
+    if chain.is_prefix_of(ring)
+        and is_ring_from_newest(board, ring)
+        and village_of(board, ring) returns some(village) {
+      has_village(found, village)
+    }
+  }
 
   first = board.households[chain[0]]
   last = board.households[chain[chain.size - 1]]
   if chain.size >= 3
       and last.is_neighbor_of(first)
-      and Village.around(board.households, chain, cell => board.is_open(cell)) is some(village)
+      and village_of(board, chain) is some(village)
       and not found.any(other => is_same_village(other, village)) {
     found.push(village)
   }
@@ -144,6 +173,15 @@ fn extend_household_chain(board: Board, edit chain: List<Size>, edit found: List
   for next, household in board.households {
     invariant chain == old chain
     invariant every village in found { is_closed_by_newest(board, village) }
+    invariant (old found).is_prefix_of(found)
+    invariant every ring: List<Size> {
+      if (old chain).is_prefix_of(ring)
+          and (ring.size == (old chain).size or ring[(old chain).size] < next)
+          and is_ring_from_newest(board, ring)
+          and village_of(board, ring) returns some(village) {
+        has_village(found, village)
+      }
+    }
 
     if board.has_loose_household(first.owner, next)
         and not chain.has(next)
@@ -157,5 +195,7 @@ fn extend_household_chain(board: Board, edit chain: List<Size>, edit found: List
 
 // The order around the ring makes no difference to a player, unless it changes the green.
 fn is_same_village(a: Village, b: Village) -> Bool {
+  claim if result { is_permutation(a.members, b.members) and a.green == b.green }
+
   a.members.sorted() == b.members.sorted() and a.green == b.green
 }
