@@ -104,6 +104,15 @@ pub fn Board.fuse_household(edit self, household: Household) {
   @households.push(household)
 }
 
+// Returns the board as it would be if this household fused.
+pub fn Board.with_household(self, household: Household) -> Board {
+  proved require @can_fuse_household(household)
+
+  var after = copy self
+  after.fuse_household(household)
+  after
+}
+
 pub fn Board.fuse_village(edit self, village: Village) {
   proved require @can_fuse_village(village)
   claim every cell: Cell { @hut_owner(cell) == (old self).hut_owner(cell) }

@@ -34,6 +34,30 @@ pub type Game {
     every offer in offers { offer.owner == @turn and @board.can_fuse_village(offer) }
   }
 
+  // No ring of huts is overlooked. Any that's closed is on offer, and it shares the new hut with
+  // every other offer, so none is left once one has fused.
+  claim every owner: Player {
+    every ring: List<Cell> {
+      if rings.is_loose_ring(@board, owner, ring) {
+        @phase is :choosing_household(offers)
+          and offers.any(offer => grid.same_cells(offer.huts(), ring))
+          and offers.all(offer => ring.has(offer.huts()[0]))
+      }
+    }
+  }
+
+  // No village is overlooked. After a new household, one has fused or all of them are on offer.
+  claim every method {
+    if @board.households.size > (old @board).households.size
+        and @board.villages.size == (old @board).villages.size {
+      if @phase is :choosing_village(offers) {
+        offers == rings.villages_closed_by_newest(@board)
+      } else {
+        rings.villages_closed_by_newest(@board).is_empty()
+      }
+    }
+  }
+
   // Whoever has the turn has something to do, and the game is over only when nobody can build.
   claim if @phase is :choosing_household(offers) { not offers.is_empty() }
   claim if @phase is :choosing_village(offers) { not offers.is_empty() }
@@ -119,6 +143,17 @@ pub fn Game.build(edit self, cell: Cell) {
   claim if succeeds { @decisions_left() < (old self).decisions_left() }
   claim if succeeds { @follows_move_by(old @turn) }
 
+  // A ring fuses without asking only if the hut closes no other, and one ring is never a choice.
+  claim if @board.households.size > (old @board).households.size {
+    every ring: List<Cell> {
+      if rings.is_ring_through(old @board, old @turn, cell, ring) {
+        @board.households.last() is some(fused) and grid.same_cells(fused.huts(), ring)
+      }
+    }
+  }
+
+  claim if succeeds { @offer_count() != 1 }
+
   if @phase is not :building { fail Refusal.not_now }
   if not @board.is_open(cell) { fail Refusal.taken }
   if is_outnumbered(@board, @turn, cell) { fail Refusal.outnumbered }
@@ -170,7 +205,18 @@ pub fn Game.offer_count(self) -> Size {
 }
 
 fn Game.fuse_household(edit self, household: Household) {
-  proved require household.owner == @turn and @board.can_fuse_household(household)
+  proved require @phase is :choosing_household(offered) and offered.has(household)
+  claim @board.households == old @board.households + [household]
+  claim every cell: Cell { @board.hut_owner(cell) == (old @board).hut_owner(cell) }
+  claim every player: Player { @side(player).huts_left == (old self).side(player).huts_left }
+  claim @phase is not :choosing_household(_) and @offer_count() != 1
+  claim @follows_move_by(old @turn)
+
+  // A village fuses without asking only if the household closes no other.
+  claim if @board.villages != old @board.villages {
+    rings.villages_closed_by_newest((old @board).with_household(household)) is [only]
+      and @board.villages == old @board.villages + [only]
+  }
 
   @board.fuse_household(household)
   if edit @sides[Int(@turn)].last_move is some(move) { move.household = household }
@@ -185,7 +231,7 @@ fn Game.fuse_household(edit self, household: Household) {
 }
 
 fn Game.fuse_village(edit self, village: Village) {
-  proved require @board.can_fuse_village(village)
+  proved require @phase is :choosing_village(offered) and offered.has(village)
 
   @board.fuse_village(village)
   if edit @sides[Int(@turn)].last_move is some(move) { move.village = village }

@@ -74,7 +74,5 @@ pub fn about_offer(current: Game, offer: Size) -> Text {
 pub fn leads_to_village(board: Board, household: Household) -> Bool {
   proved require board.can_fuse_household(household)
 
-  var after = copy board
-  after.fuse_household(household)
-  not rings.villages_closed_by_newest(after).is_empty()
+  not rings.villages_closed_by_newest(board.with_household(household)).is_empty()
 }

@@ -47,9 +47,20 @@ pub spec fn is_ring_through(board: Board, owner: Player, cell: Cell, ring: [Cell
   grid.is_ring(ring)
     and ring.has(cell)
     and ring.all(hut => hut == cell or board.has_loose_hut(owner, hut))
-    and any enclosure: grid.Enclosure {
-      grid.same_cells(enclosure.wall, ring) and enclosure.inside.any(inner => board.is_open(inner))
-    }
+    and surrounds_open_ground(board, ring)
+}
+
+// These are a ring of `owner`'s loose huts around some open ground.
+pub spec fn is_loose_ring(board: Board, owner: Player, ring: [Cell]) -> Bool {
+  grid.is_ring(ring)
+    and ring.all(hut => board.has_loose_hut(owner, hut))
+    and surrounds_open_ground(board, ring)
+}
+
+spec fn surrounds_open_ground(board: Board, wall: [Cell]) -> Bool {
+  any enclosure: grid.Enclosure {
+    grid.same_cells(enclosure.wall, wall) and enclosure.inside.any(inner => board.is_open(inner))
+  }
 }
 
 fn extend_hut_chain(
