@@ -120,7 +120,6 @@ pub fn Enclosure.new(wall: [Cell]) -> Enclosure {
   var zones: [Zone; cell_count] = [:inside; cell_count]
   for at, cell in wall {
     invariant every other: Cell { (zones[other] == :wall) == wall[..at].has(other) }
-    invariant every other: Cell { zones[other] != :outside }
 
     zones[cell] = :wall
   }

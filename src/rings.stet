@@ -21,6 +21,8 @@ pub fn households_closed_by(board: Board, owner: Player, cell: Cell) -> List<Hou
 
   var chain: List<Cell> = [cell], found = List<Household>()
   extend_hut_chain(board, owner, edit chain, edit found)
+
+  // The search lists each ring in just one way, and any other list of it has the same cells.
   prove every ring: List<Cell> {
     if is_ring_through(board, owner, cell, ring) {
       found.any(household => grid.same_cells(household.huts(), ring))
@@ -28,7 +30,6 @@ pub fn households_closed_by(board: Board, owner: Player, cell: Cell) -> List<Hou
   } by {
     listed = as_searched(ring, cell)
     prove is_ring_through(board, owner, cell, listed)
-    prove is_found(listed, found)
   }
 
   found.sorted_by(household => household.huts().size)
@@ -90,7 +91,6 @@ fn extend_hut_chain(
   for at, next in steps {
     invariant chain == old chain
     invariant every household in found { is_closed_by(board, owner, chain[0], household) }
-    invariant (old found).is_prefix_of(found)
     invariant every ring: List<Cell> {
       if continues(board, owner, old chain, ring) and steps[..at].has(ring[last + 1]) {
         is_found(ring, found)
@@ -184,7 +184,6 @@ fn extend_household_chain(board: Board, edit chain: List<Size>, edit found: List
   for next, household in board.households {
     invariant chain == old chain
     invariant every village in found { is_closed_by_newest(board, village) }
-    invariant (old found).is_prefix_of(found)
     invariant every ring: List<Size> {
       if (old chain).is_prefix_of(ring)
           and (ring.size == (old chain).size or ring[(old chain).size] < next)

@@ -79,7 +79,18 @@ fn worth(board: Board, household: Household, spare_huts: Int, skill: Skill) -> F
   if spare_huts >= 6 and partners.max() is some(partner) { bonus = points + F64(partner) }
   if partners.size >= 2 {
     var after = copy board
-    for cell in household.huts() {
+    for at, cell in household.huts() {
+      // The prover can find these by itself, but only by a long search.
+      invariant after.households == board.households and after.villages == board.villages
+      invariant every other: Cell {
+        after.ground[other]
+          == if household.huts()[..at].has(other) {
+            :hut(household.owner)
+          } else {
+            board.ground[other]
+          }
+      }
+
       if after.is_open(cell) { after.build_hut(household.owner, cell) }
     }
 

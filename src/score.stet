@@ -65,15 +65,6 @@ pub proof fn never_falls(before: Board, after: Board, player: Player) {
   new_villages = after.villages[before.villages.size..]
   prove after.households == before.households + new_households
   prove after.villages == before.villages + new_villages
-  prove every village in before.villages {
-    village_points(after.households, village) == village_points(before.households, village)
-  } by {
-    sum_same(
-      village.members,
-      member => member_points(after.households, member),
-      member => member_points(before.households, member),
-    )
-  }
 
   kept = before.villages.filter(village => village.owner == player)
   sum_same(
@@ -81,19 +72,10 @@ pub proof fn never_falls(before: Board, after: Board, player: Player) {
     village => village_points(after.households, village),
     village => village_points(before.households, village),
   )
-  prove after.villages.filter(village => village.owner == player)
-    == kept + new_villages.filter(village => village.owner == player)
-  prove after.households.filter(household => household.owner == player)
-    == before.households.filter(household => household.owner == player)
-      + new_households.filter(household => household.owner == player)
   prove after.households
       .filter(household => household.owner == player)
       .sum(household => household_points(household))
     >= before.households
       .filter(household => household.owner == player)
       .sum(household => household_points(household))
-  prove after.villages
-      .filter(village => village.owner == player)
-      .sum(village => village_points(after.households, village))
-    >= kept.sum(village => village_points(after.households, village))
 }
