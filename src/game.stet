@@ -104,11 +104,25 @@ pub fn neighbor_count(board: Board, player: Player, cell: Cell) -> Int {
   huts + board.households.count(household => household.owner == player and household.reaches(cell))
 }
 
+// The same count, as README.md gives it, for claims to use.
+pub spec fn pieces_near(board: Board, player: Player, cell: Cell) -> Int {
+  opaque
+  grid.adjacent(cell).count(next => board.ground[next] == :hut(player))
+    + board.households.count(household => {
+      household.owner == player
+        and household.huts().any(hut => grid.distance(hut, cell) <= household.reach())
+    })
+}
+
 pub fn is_outnumbered(board: Board, player: Player, cell: Cell) -> Bool {
   neighbor_count(board, player, cell) < neighbor_count(board, player.other(), cell)
 }
 
 pub fn may_build(board: Board, player: Player, cell: Cell) -> Bool {
+  claim result
+    == (board.ground[cell] == :open
+      and pieces_near(board, player, cell) >= pieces_near(board, player.other(), cell))
+
   board.is_open(cell) and not is_outnumbered(board, player, cell)
 }
 

@@ -38,6 +38,24 @@ test "a household reaches 2 steps, or 3 if it has 8 huts, or 4 if it has 12" {
   expect not is_outnumbered(board, :you, at(east_end + 2 * reach + 2, 5))
 }
 
+test "a household in a village keeps its reach, and the village adds none" {
+  var board = Board.new()
+  for yard in [at(3, 1), at(9, 1), at(6, 4)] { add_household(edit board, :you, [yard]) }
+  before = grid.all_cells.map(cell => neighbor_count(board, :you, cell))
+  board.fuse_village(rings.villages_closed_by_newest(board)[0])
+  expect grid.all_cells.map(cell => neighbor_count(board, :you, cell)) == before
+}
+
+test "a village's lane can be built on, and its green can't" {
+  var board = Board.new()
+  for yard in [at(3, 1), at(11, 1), at(7, 5)] { add_household(edit board, :you, [yard]) }
+  board.fuse_village(rings.villages_closed_by_newest(board)[0])
+  var game = your_turn_on(board)
+  expect game.build(at(7, 3)) fails :taken
+  game.build(at(7, 1))
+  expect game.board.villages == board.villages
+}
+
 test "a move that closes one ring fuses it at once" {
   var game = your_turn_on(board_of(". o o\n o . .\n. o o"))
   game.build(at(5, 1))

@@ -34,6 +34,14 @@ test "a hut inside a ring is no part of its yard" {
   expect sizes_in(". o o o\n o x . *\n. o o o") == [(8, 1)]
 }
 
+test "another ring's yard isn't empty ground" {
+  var board = Board.new()
+  add_household(edit board, :rival, [at(11, 5)])
+  huts = huts_around(grid.adjacent(at(11, 5)) + [at(11, 5)])
+  for cell in huts { board.build_hut(:you, cell) }
+  expect households_closed_by(board, :you, huts[0]).is_empty()
+}
+
 test "neither the rival's hut nor the edge of the plain closes a ring" {
   expect sizes_in(". o x\n o . *\n. o o").is_empty()
   expect sizes_in(". o . o\n . o * .").is_empty()

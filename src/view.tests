@@ -299,6 +299,16 @@ test "the panel says what a hut would close, and then what it closed" {
   expect screen.contains("You closed a household") and screen.contains("Your household")
 }
 
+test "the panel says what a village scored, and whose green it is" {
+  huts = huts_around([at(3, 1), at(9, 1), at(6, 4)])
+  var seat = Seat(after_building(huts[1..]))
+  _ = seat.build(huts[0])
+  seat.go_to(at(6, 2))
+  screen = seat.press("")
+  expect screen.contains("You closed a village!") and screen.contains("+73.")
+  expect screen.contains("Your village green")
+}
+
 test "a lane shows between households that are neighbors" {
   (x, has_lane) = each((11, true), (13, false))
   var seat = Seat(after_building(huts_around([at(3, 1), at(x, 1)])))
