@@ -30,21 +30,41 @@ ruthless rival.
 - The game ends when neither player can build, and the higher score wins.
 
 ## What's proved
+Rings:
+- A household's huts form one closed ring, in which each touches exactly two others. A village has
+  three or more different households, each a neighbor of the next. Reach is 2, 3 or 4 as above.
 - No hut is in two households, and no household is in two villages. Each is made of its owner's
   pieces.
 - Every household and village has some empty ground that its boundary cuts off from the edge of the
-  plain, and that ground stays empty.
-- A move puts one hut on empty ground and takes one from its builder's supply. No other hut appears,
-  vanishes or changes hands, and a move that's refused changes nothing.
-- When rings are on offer, any of them can be chosen, and the chosen one is the one that fuses.
-- A village is worth more than three times the points of its households.
-- Enter and Space never make the rival's move.
+  plain, and that ground stays empty. That a village's boundary follows its fences and lanes is only
+  tested.
+- No closed ring of huts around empty ground is ever overlooked: while one stands, it's on offer.
+- When a household fuses, every ring of households through it is found, with each green that it
+  can have. Working out a ring's green, and so whether it has one, is only tested.
+- A ring fuses without asking only if it's the only one. Otherwise any ring on offer can be chosen,
+  its pieces are still loose and its ground is still open, and it's the one that fuses.
 
-The first two rest on a check that runs at every fusion: that the ring's pieces are loose and its
-ground is open.
+Moves and scores:
+- A hut is accepted just where the rules above allow it. It takes one from its builder's supply, and
+  no other hut appears, vanishes or changes hands. A move that's refused changes nothing.
+- A ring that has fused stays as it is. The scores are as above, neither ever falls, and the leader
+  is the player with more points. A village is worth more than three times its households.
+- The players alternate, and only one who can't build is skipped. The game is over just when neither
+  can build, which comes after a limited number of decisions.
+- The rival's moves are never refused, and it takes the village that scores most.
+- Confirming builds at the cursor or fuses the selected offer, and never makes the rival's move.
+
+The proofs are about calls that return. They don't show that the searches for rings finish in good
+time, or that nothing panics: indexes, arithmetic and a few preconditions are checked as it runs.
+They take the grid's steps and distances as given, and stop short of the screen and the keys.
 
 ## What's only tested
-Finding the rings to offer is compared with slow models that try every set of huts and every order of
-households. Whole random games check that no ring of huts is overlooked and no score falls. Reach,
-lanes, counting neighbors, the totals, the order of turns, the end of the game, the rival and the
-screen have example tests.
+- Lanes, greens and the list of villages are compared with a slow model that shares no rule with the
+  code, and the list of households with one that tries every set of huts. Those also check that
+  nothing is offered twice.
+- Whole random games check that no ring of huts or of households is left standing, and that each
+  player's huts add up to 40.
+- The grid's distances are compared with walks between every two cells.
+- Examples cover how well the rival plays, who goes first, the keys and the question before quitting.
+  They also cover the screen, including that the highlighted ring is the one that fuses and that the
+  right winner is named.
