@@ -26,6 +26,13 @@ fn Seat.press(edit self, keys: Str) -> Text {
   @frame().text()
 }
 
+// Returns the plain, without the side panel.
+fn Seat.plain(self) -> Frame {
+  var frame = Frame.new((picture.width, picture.height))
+  draw_plain(edit frame, @state)
+  frame
+}
+
 // Returns the cells of the plain that show this mark in reverse video.
 fn Seat.highlighted(edit self, mark: Str) -> List<Cell> {
   var cells = List<Cell>()
@@ -97,12 +104,15 @@ test "a refusal is explained, and costs no turn" {
   expect seat.state.game.side(:you).huts_left == 39
 }
 
-// Returns a game in which you've built on these cells, and the rival has filled the last rows.
+// Returns a game in which you've built on these cells, and the rival has kept clear of them in the
+// last rows.
 fn after_building(cells: [Cell]) -> Game {
+  elsewhere = grid.all_cells.filter(other => cells.all(cell => grid.distance(cell, other) > 1))
   var current = Game.new(:you)
-  for turn, cell in cells {
+  for cell in cells {
     current.build(cell)
-    current.build(grid.cell_count - 1 - turn)
+    reply = elsewhere.last_where(other => game.may_build(current.board, :rival, other))
+    current.build(reply else panic("the rival has no room"))
   }
 
   current
@@ -183,6 +193,21 @@ test "the village that's highlighted and listed is the one that fuses" {
   _ = seat.press("\r")
   [fused] = seat.state.game.board.villages else panic("expected one village")
   expect fused.green == green and screen.contains("> {fused.members.size} households")
+}
+
+test "an offer shows whether a household inside its outline would join the village" {
+  // The first household stands amid the other three, which can fuse with it or without it.
+  huts = huts_around([at(13, 5)])
+    + huts_around([at(18, 6)])
+    + huts_around(grid.adjacent(at(7, 3)) + [at(7, 3)])
+    + huts_around([at(13, 1), at(15, 1)])
+  var seat = Seat(after_building(huts[..31]))
+  _ = seat.build(huts[31])
+
+  expect seat.press("jj").contains("> 3 households: +117")
+  without_it = seat.plain().runs()
+  expect seat.press("jj").contains("> 4 households: +138")
+  expect seat.plain().runs() != without_it
 }
 
 // Returns a finished game, in which the players' only rings are around these yards.
