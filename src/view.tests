@@ -1,4 +1,5 @@
 // A Session runs the view with no terminal.
+import random { Rng }
 import ./game { Game }
 import ./grid { Cell }
 import ./helpers { at, huts_around, marked }
@@ -33,20 +34,39 @@ fn Seat.plain(self) -> Frame {
   frame
 }
 
-// Returns the cells of the plain that show this mark in reverse video.
-fn Seat.highlighted(edit self, mark: Str) -> List<Cell> {
-  var cells = List<Cell>()
-  for line, runs in @frame().runs() {
+// A character of the plain that's in reverse video. Its place is counted from the first cell.
+data Highlight { column: Int, line: Int, char: Char, color: tui.Color }
+
+fn Seat.highlights(self) -> List<Highlight> {
+  var found = List<Highlight>()
+  for line, runs in @plain().runs() {
     var column = 0
     for run in runs {
       for char in run.text.chars {
-        if run.style.reverse and "{char}" == mark { cells.push(at(column / 2 - 1, line / 2)) }
+        if run.style.reverse {
+          found.push(Highlight { column: column - 2, line: line - 1, char, color: run.style.color })
+        }
+
         column += 1
       }
     }
   }
 
-  cells
+  found
+}
+
+// Returns the cells of the plain that show this mark in reverse video.
+fn Seat.highlighted(self, mark: Str) -> List<Cell> {
+  @highlights().filter(lit => "{lit.char}" == mark).map(lit => at(lit.column / 2, lit.line / 2))
+}
+
+// Returns the cells at the ends of the fence lines that are in reverse video.
+fn Seat.highlighted_fences(self) -> List<Cell> {
+  yellow =
+    Set.of(@highlights().filter(lit => lit.color == :yellow).map(lit => (lit.column, lit.line)))
+  grid.all_cells.filter(cell => grid.adjacent(cell).any(next => {
+    yellow.has((grid.x_of(cell) + grid.x_of(next), grid.row_of(cell) + grid.row_of(next)))
+  }))
 }
 
 fn Seat.wait_for_rival(edit self) {
@@ -104,15 +124,20 @@ test "a refusal is explained, and costs no turn" {
   expect seat.state.game.side(:you).huts_left == 39
 }
 
-// Returns a game in which you've built on these cells, and the rival has kept clear of them in the
-// last rows.
+// Returns the last cell on which the rival can build without touching any of these.
+fn reply_clear_of(cells: [Cell], current: Game) -> Cell? {
+  grid.all_cells.last_where(reply => {
+    game.may_build(current.board, :rival, reply)
+      and cells.all(cell => grid.distance(cell, reply) > 1)
+  })
+}
+
+// Returns a game in which you've built on these cells, and the rival has filled the last rows.
 fn after_building(cells: [Cell]) -> Game {
-  elsewhere = grid.all_cells.filter(other => cells.all(cell => grid.distance(cell, other) > 1))
   var current = Game.new(:you)
   for cell in cells {
     current.build(cell)
-    reply = elsewhere.last_where(other => game.may_build(current.board, :rival, other))
-    current.build(reply else panic("the rival has no room"))
+    current.build(reply_clear_of(cells, current) else panic("the rival has no room"))
   }
 
   current
@@ -208,6 +233,73 @@ test "an offer shows whether a household inside its outline would join the villa
   without_it = seat.plain().runs()
   expect seat.press("jj").contains("> 4 households: +138")
   expect seat.plain().runs() != without_it
+}
+
+// Returns the huts of several households of any size, one household after another.
+fn huts_of_households(edit rng: Rng) -> List<Cell> {
+  var huts = List<Cell>(), used = List<Cell>()
+  for cell in rng.sample(grid.all_cells[..75], 75) {
+    yard = grid.adjacent(cell).first_items([0, 0, 1, 2, 6][rng.below(5)]) + [cell]
+    fence = huts_around(yard)
+    fits = yard.all(inner => grid.adjacent(inner).size == 6)
+      and not (yard + fence).any(needed => used.has(needed))
+    if fits and huts.size + fence.size <= 36 {
+      huts += fence
+      used += yard + fence
+    }
+  }
+
+  huts
+}
+
+// Returns most of the cells of a patch, in any order.
+fn huts_in_a_patch(edit rng: Rng) -> List<Cell> {
+  rng.sample(grid.all_cells.filter(cell => grid.distance(cell, at(11, 3)) <= 3), 30)
+}
+
+// Builds on these cells until there's a ring to choose. Returns none if there never is, or if the
+// rival gets in the way.
+fn until_a_choice(cells: [Cell]) -> Game? {
+  var current = Game.new(:you)
+  for cell in cells {
+    if not game.may_build(current.board, :you, cell) { return none }
+    current.build(cell)
+    if current.offer_count() > 0 { return current }
+    current.build(try reply_clear_of(cells, current))
+  }
+
+  none
+}
+
+test "the plain highlights just the pieces and the ground that an offer would fuse" {
+  set_time_limit(120s)
+  var rng = random.new(1), households = 0, villages = 0
+  for round in 0..120 {
+    cells = if round % 4 == 0 { huts_in_a_patch(edit rng) } else { huts_of_households(edit rng) }
+    var seat = Seat(until_a_choice(cells) else continue)
+    for _ in 0..seat.state.game.offer_count() {
+      var chosen = copy seat.state
+      chosen.confirm()
+      board = chosen.game.board
+
+      var fused = copy board.households.last_items(1), green = List<Cell>()
+      if seat.state.game.phase is :choosing_village(_) {
+        village = board.villages.last() else panic("no village fused")
+        fused = village.members.map(member => board.households[member])
+        green = village.green
+        villages += 1
+      } else {
+        households += 1
+      }
+
+      expect seat.highlighted_fences() == fused.flat_map(piece => copy piece.huts()).sorted()
+      expect seat.highlighted(picture.yard_mark) == fused.flat_map(piece => piece.yard).sorted()
+      expect seat.highlighted(picture.green_mark) == green
+      _ = seat.press(down)
+    }
+  }
+
+  expect households >= 30 and villages >= 30
 }
 
 // Returns a finished game, in which the players' only rings are around these yards.
