@@ -114,7 +114,16 @@ pub fn draw_household(edit frame: Frame, household: Household, is_offer: Bool = 
   }
 }
 
-pub fn draw_village(edit frame: Frame, village: Village, is_offer: Bool = false) {
+// Its households are highlighted too, since one that stays loose may stand inside the outline.
+pub fn draw_village_offer(edit frame: Frame, board: Board, village: Village) {
+  for member in village.members {
+    draw_household(edit frame, board.households[member], is_offer: true)
+  }
+
+  draw_village(edit frame, village, is_offer: true)
+}
+
+fn draw_village(edit frame: Frame, village: Village, is_offer: Bool = false) {
   style = Style { ..village_style, reverse: is_offer }
   for cell in village.green { put(edit frame, cell, green_mark, style) }
   for cell in village.boundary.wall {

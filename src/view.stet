@@ -136,7 +136,7 @@ fn draw_plain(edit frame: Frame, state: App) {
     :choosing_household(offers) if state.is_choosing() =>
       picture.draw_household(edit frame, offers[state.offer], is_offer: true)
     :choosing_village(offers) if state.is_choosing() =>
-      picture.draw_village(edit frame, offers[state.offer], is_offer: true)
+      picture.draw_village_offer(edit frame, state.game.board, offers[state.offer])
     else =>
       picture.draw_brackets(edit frame, state.cursor, "[", "]", Style { bold: true, reverse: true })
   }
