@@ -73,6 +73,15 @@ pub spec fn Board.keeps_rings_of(self, earlier: Board) -> Bool {
   earlier.households.is_prefix_of(@households) and earlier.villages.is_prefix_of(@villages)
 }
 
+// This is the earlier board, but for this one village.
+pub spec fn Board.adds_village(self, earlier: Board, village: Village) -> Bool {
+  @households == earlier.households
+    and @villages == earlier.villages + [village]
+    and every cell: Cell {
+      earlier.is_open(cell) == (@is_open(cell) or village.green.has(cell))
+    }
+}
+
 pub fn Board.build_hut(edit self, owner: Player, cell: Cell) {
   require @is_open(cell)  // This is for tests, which aren't proved.
   proved require @is_open(cell)
@@ -116,7 +125,7 @@ pub fn Board.with_household(self, household: Household) -> Board {
 pub fn Board.fuse_village(edit self, village: Village) {
   proved require @can_fuse_village(village)
   claim every cell: Cell { @hut_owner(cell) == (old self).hut_owner(cell) }
-  claim @villages == old @villages + [village] and @households == old @households
+  claim @adds_village(old self, village)
 
   for cell in 0..cell_count {
     if village.green.has(cell) { @ground[cell] = :green(village.owner) }

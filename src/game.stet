@@ -58,6 +58,14 @@ pub type Game {
     }
   }
 
+  // A village fuses without asking only if the new household closes no other.
+  claim every method {
+    if @board.households.size > (old @board).households.size
+        and @board.villages.size > (old @board).villages.size {
+      any unfused: Board { fuses_only_village(unfused, @board) }
+    }
+  }
+
   // Whoever has the turn has something to do, and the game is over only when nobody can build.
   claim if @phase is :choosing_household(offers) { not offers.is_empty() }
   claim if @phase is :choosing_village(offers) { not offers.is_empty() }
@@ -95,6 +103,16 @@ pub spec fn Game.decisions_left(self) -> Int {
 // The mover keeps the turn while there's a ring to choose, or if the other player can't build.
 spec fn Game.follows_move_by(self, mover: Player) -> Bool {
   (@turn == mover) == (@offer_count() > 0 or not can_move(@board, @sides, mover.other()))
+}
+
+// The newest household closes just one village on the first board, and it has fused on the second.
+spec fn fuses_only_village(unfused: Board, fused: Board) -> Bool {
+  opaque
+  not unfused.households.is_empty()
+    and not unfused.villages.any(village => village.members.has(unfused.households.size - 1))
+    and rings.villages_closed_by_newest(unfused) returns _
+    and rings.villages_closed_by_newest(unfused) is [only]
+    and fused.adds_village(unfused, only)
 }
 
 // Counts a player's pieces that are neighbors of a cell. A household is one piece, however many of
@@ -240,12 +258,17 @@ fn Game.fuse_household(edit self, household: Household) {
     (@turn, @phase) = next_turn(@board, @sides, @turn)
   } else {
     @phase = :choosing_village(offers)
-    if @phase is :choosing_village([only]) { @fuse_village(only) }
+    if @phase is :choosing_village([only]) {
+      spec unfused = @board
+      @fuse_village(only)
+      prove fuses_only_village(unfused, @board)
+    }
   }
 }
 
 fn Game.fuse_village(edit self, village: Village) {
   proved require @phase is :choosing_village(offered) and offered.has(village)
+  claim @board.adds_village(old @board, village)
 
   @board.fuse_village(village)
   if edit @sides[Int(@turn)].last_move is some(move) { move.village = village }

@@ -211,6 +211,15 @@ test "every village is offered too" {
   expect score.total(seat.state.game.board, :you) == 28 + 90
 }
 
+test "choosing a household that closes several villages leads to another choice" {
+  others = [at(12, 4), at(9, 7), at(11, 1)].flat_map(yard => huts_around([yard]))
+  var seat = Seat(after_building(others + marked(two_yards, 'o')))
+  expect seat.build(at(2, 2)).contains("Choose a household")
+  screen = seat.press("jj\r")
+  expect screen.contains("Choose a village") and screen.contains("1 of ")
+  expect seat.state.game.board.villages.is_empty()
+}
+
 test "the village that's highlighted and listed is the one that fuses" {
   var seat = seat_choosing_a_village()
   screen = seat.press("j".repeat(each(0..3)))
