@@ -50,6 +50,16 @@ pub type Board {
     every cell in village.green { @ground[cell] == :green(village.owner) }
   }
 
+  // No hut or ground is tied up unless a ring has it.
+  claim every cell: Cell {
+    match @ground[cell] {
+      :fence(_) => @households.any(household => household.huts().has(cell))
+      :yard(_) => @households.any(household => household.yard.has(cell))
+      :green(_) => @villages.any(village => village.green.has(cell))
+      :open | :hut(_) => true
+    }
+  }
+
 pub fn Board.new() -> Board { Board {} }
 
 pub fn Board.is_open(self, cell: Cell) -> Bool { @ground[cell] == :open }
@@ -58,6 +68,11 @@ pub fn Board.has_loose_hut(self, owner: Player, cell: Cell) -> Bool { @ground[ce
 
 // Returns whether the household at this position is `owner`'s, and is in no village.
 pub fn Board.has_loose_household(self, owner: Player, at: Size) -> Bool {
+  // The proof that no village is overlooked relies on this, to leave out no household.
+  claim if at < @households.size and @households[at].owner == owner and not result {
+    any village in @villages { village.members.has(at) }
+  }
+
   at < @households.size
     and @households[at].owner == owner
     and not @villages.any(village => village.members.has(at))
