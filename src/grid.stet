@@ -88,6 +88,7 @@ pub fn distance(from: Cell, to: Cell) -> Int {
 // A wall of cells, and the cells that it cuts off from the edge of the plain.
 pub type Enclosure { pub readonly wall: List<Cell>, pub readonly inside: List<Cell> }
   claim every cell in @inside { not @wall.has(cell) }
+  claim has_no_repeats(@inside)
 
   // There's no way out: any step from inside stays inside or meets the wall.
   claim every cell in @inside {
@@ -98,6 +99,10 @@ pub type Enclosure { pub readonly wall: List<Cell>, pub readonly inside: List<Ce
 
 pub spec fn same_cells(cells: [Cell], others: [Cell]) -> Bool {
   every cell: Cell { cells.has(cell) == others.has(cell) }
+}
+
+pub spec fn has_no_repeats(cells: [Cell]) -> Bool {
+  every cell: Cell { cells.count(other => other == cell) <= 1 }
 }
 
 type Zone = wall | inside | outside
@@ -146,6 +151,7 @@ pub fn Enclosure.new(wall: [Cell]) -> Enclosure {
         inside.has(other) == (other < cell and zones[other] == :inside)
       }
 
+      invariant has_no_repeats(inside)
       invariant has_spread or every other in inside { is_sheltered(other, zones) }
 
       if zones[cell] != :inside { continue }

@@ -16,7 +16,7 @@ pub type Household {
   pub readonly yard: List<Cell>,
 }
   claim grid.is_ring(@fence.wall)
-  claim not @yard.is_empty()
+  claim not @yard.is_empty() and grid.has_no_repeats(@yard)
   claim every cell in @yard { @fence.inside.has(cell) }
 
 // Returns none if the huts enclose no open ground.
@@ -123,7 +123,7 @@ pub type Village {
   pub readonly boundary: Enclosure,
   pub readonly green: List<Cell>,
 }
-  claim not @green.is_empty()
+  claim not @green.is_empty() and grid.has_no_repeats(@green)
   claim every cell in @green { @boundary.inside.has(cell) }
 
 // Returns none if the ring encloses no open ground. `members` picks from `households`, in order
