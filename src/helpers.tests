@@ -1,5 +1,6 @@
 // Ways to set up a position.
 import ./board { Board }
+import ./game { Game }
 import ./grid { Cell }
 import ./pieces { Player }
 import ./rings
@@ -36,4 +37,19 @@ pub fn add_household(edit board: Board, owner: Player, yard: [Cell]) {
 
 pub fn huts_around(yard: [Cell]) -> List<Cell> {
   grid.all_cells.filter(cell => yard.map(inner => grid.distance(inner, cell)).min() == 1)
+}
+
+// Returns a game in which the rival has built on these cells, and you've built in the last rows.
+pub fn after_rival_builds(cells: [Cell]) -> Game {
+  var current = Game.new(:rival), elsewhere = grid.cell_count - 1
+  for cell in cells {
+    if current.turn == :you {
+      current.build(elsewhere)
+      elsewhere -= 1
+    }
+
+    current.build(cell)
+  }
+
+  current
 }

@@ -1,19 +1,4 @@
-import ./helpers { at, huts_around, marked }
-
-// Returns a game in which the rival has built on these cells, and you've built in the last rows.
-fn after_rival_builds(cells: [Cell]) -> Game {
-  var current = Game.new(:rival), elsewhere = grid.cell_count - 1
-  for cell in cells {
-    if current.turn == :you {
-      current.build(elsewhere)
-      elsewhere -= 1
-    }
-
-    current.build(cell)
-  }
-
-  current
-}
+import ./helpers { after_rival_builds, at, huts_around, marked }
 
 test "it closes a ring that lacks one hut" {
   huts = huts_around([at(5, 3)])

@@ -2,7 +2,7 @@
 import random { Rng }
 import ./game { Game }
 import ./grid { Cell }
-import ./helpers { at, huts_around, marked }
+import ./helpers { after_rival_builds, at, huts_around, marked }
 
 const up = "\x1b[A"
 const down = "\x1b[B"
@@ -447,4 +447,66 @@ test "an offer says whether it leads to a village" {
   var seat = Seat(after_building(others + marked(two_yards, 'o')))
   expect not seat.build(at(2, 2)).contains("closes a village")
   expect seat.press("j").contains("closes a village")
+}
+
+test "households that are in a village show no lanes" {
+  // The last household is a neighbor of two in the village.
+  huts = [at(3, 1), at(9, 1), at(6, 4), at(14, 4)].flat_map(yard => huts_around([yard]))
+  expect not Seat(after_building(huts)).plain().text().contains(picture.lane_mark)
+
+  // And here the first is a neighbor of one.
+  others = [at(17, 1), at(3, 1), at(9, 1), at(6, 4)].flat_map(yard => huts_around([yard]))
+  expect not Seat(after_building(others)).plain().text().contains(picture.lane_mark)
+}
+
+test "the cursor on a household highlights the ground that it reaches" {
+  (yard_length, reach) = each((1, 2), (2, 3), (4, 4))
+  yard = List.filled_by(yard_length, n => at(3 + 2 * n, 1))
+  huts = huts_around(yard)
+  var seat = Seat(after_building(huts))
+  seat.go_to(yard[0])
+  expect seat.highlighted(picture.held_mark) == grid.all_cells.filter(cell => {
+    seat.state.game.board.is_open(cell) and huts.any(hut => grid.distance(hut, cell) <= reach)
+  })
+}
+
+test "the rival makes its own choice of ring, and the panel says that it's the rival's" {
+  var seat = Seat(after_rival_builds(marked(two_yards, 'o') + [at(2, 2)]))
+  expect seat.press("j\r").contains("thinking") and seat.state.game.offer_count() == 3
+
+  seat.session.advance(rival_delay)
+  seat.go_to(at(3, 1))
+  screen = seat.press("")
+  expect screen.contains("Your turn") and screen.contains("The rival closed a")
+  expect screen.contains("The rival's household")
+}
+
+test "a whole game on the screen is against the rival that you picked, and hides nothing" {
+  set_time_limit(120s)
+  (key, skill) = each(("1", Skill.gentle), ("2", Skill.keen), ("3", Skill.ruthless))
+  var seat = Seat()
+  _ = seat.press("n{key}")
+
+  // The same game is played beside it with no screen. Its rival has the Seat's seed.
+  var twin = Game.new(:you), rivals_rng = random.new(1), your_rng = random.new(2)
+  while twin.phase is not :over {
+    if twin.turn == :rival {
+      rival.act(edit twin, skill, edit rivals_rng)
+      seat.session.advance(rival_delay)
+    } else if twin.offer_count() > 0 {
+      twin.choose(1)
+      _ = seat.press("j\r")
+    } else {
+      rival.act(edit twin, :keen, edit your_rng)
+      _ = seat.build((twin.side(:you).last_move else panic("you haven't moved")).cell)
+    }
+
+    expect not seat.press("").contains("…") and seat.state.game == twin
+    plain = seat.plain().text()
+    for player in Player.all {
+      expect plain.count(picture.hut_mark(player)) == 40 - twin.side(player).huts_left
+    }
+  }
+
+  expect seat.press("").contains("Game over")
 }
