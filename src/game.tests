@@ -1,5 +1,5 @@
 import random
-import ./helpers { add_household, at, board_of, huts_around }
+import ./helpers { add_household, at, board_of, huts_around, marked }
 import ./village_model
 
 fn your_turn_on(board: Board) -> Game { Game { board, turn: :you } }
@@ -143,6 +143,27 @@ test "a move beside a clump of all of a player's huts doesn't hang" {
   var game = your_turn_on(board)
   game.build(by_distance[1])
   expect game.offer_count() > 100
+}
+
+// A search of positions found none in which 40 huts close more rings.
+test "a hut that closes thousands of rings offers each of them once" {
+  set_time_limit(120s)
+  picture = """
+    . . . . . . . . .
+     . . . . o o o .
+    . . . o * o o o .
+     . . o o . . o o
+    . . o o . . . o o
+     . o o o . . o o o
+    . . o o o o o o o
+     . . o o o o o o
+    . . . o o o o o .
+    """
+  var game = your_turn_on(board_of(picture))
+  game.build(marked(picture, '*')[0])
+  :choosing_household(offers) = game.phase else panic("nothing was offered")
+  expect offers.size == 20_412
+  expect Set.of(offers.map(offer => offer.huts().sorted())).size == offers.size
 }
 
 // Plays at random, but mostly around a few spots, since scattered huts would close nothing.
