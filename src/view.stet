@@ -202,7 +202,7 @@ table verdict(winner: Player?) -> Str {
 table explain(refusal: Refusal) -> Str {
   :taken                     => "That ground is taken."
   :outnumbered               => "The rival has more neighbors there than you."
-  :not_now or :no_such_offer => "You can't do that now."
+  :not_now or :no_such_offer => panic("in an unfinished game, only a hut can be refused")
 }
 
 fn offer_list(state: App) {
