@@ -268,7 +268,7 @@ fn Game.fuse_household(edit self, household: Household) {
 
 fn Game.fuse_village(edit self, village: Village) {
   proved require @phase is :choosing_village(offered) and offered.has(village)
-  claim @board.adds_village(old @board, village)
+  claim @board.adds_village(old @board, village) and @phase is :building | :over
   claim every cell: Cell { @board.hut_owner(cell) == (old @board).hut_owner(cell) }
 
   @board.fuse_village(village)

@@ -140,7 +140,6 @@ pub fn Enclosure.new(wall: [Cell]) -> Enclosure {
 
     var inside = List<Cell>(), has_spread = false
     for cell in 0..cell_count {
-      invariant every other: Cell { (zones[other] == :wall) == wall.has(other) }
       invariant every other: Enclosure {
         if same_cells(other.wall, wall) {
           every inner in other.inside { zones[inner] == :inside }

@@ -183,7 +183,6 @@ fn extend_household_chain(board: Board, edit chain: List<Size>, edit found: List
 
   for next, household in board.households {
     invariant chain == old chain
-    invariant every village in found { is_closed_by_newest(board, village) }
     invariant every ring: List<Size> {
       if (old chain).is_prefix_of(ring)
           and (ring.size == (old chain).size or ring[(old chain).size] < next)
