@@ -8,9 +8,17 @@ SPEC.md is a short brief. These are the places where it had to be read one way o
   be built where the other player has more neighbors than the builder. The brief has no such rule.
 - **Is a loop with a shortcut a ring of its own?** Not among huts: each hut of a ring touches
   exactly two others of it. Otherwise every spare hut beside a ring would double the offers. A move
-  that closes any loop around open ground still closes a ring.
+  that closes any loop around open ground still closes a ring. But where two rings of six share two
+  huts, you're offered each for 7 points, and not the ten huts around both for 12. The alternative is
+  to offer a loop with a shortcut if there's open ground on both sides of it.
+- **Should a long list of offers be cut or ranked?** All are listed, fewest huts first, and a key
+  moves by one. A thick wall can close 20,412 rings at once. The alternatives are to list the highest
+  score first, or to offer only the best ring for each yard.
 - **How near is "near its fence"?** Two steps, and more for a longer fence.
 - **Is there a level above the village?** No. The brief names none.
+- **Should every way of losing an unfinished game ask first?** Only q does. Ctrl-C quits at once, and
+  1, 2 or 3 on the page of rules starts a new game at once, even if you only came to read. Both could
+  ask as q does.
 
 ## Rules that must always hold
 1. A hut is in at most one household, and a household is in at most one village.
@@ -29,11 +37,15 @@ SPEC.md is a short brief. These are the places where it had to be read one way o
 - Another ring's yard or green doesn't count as empty ground.
 - Two households are neighbors if either reaches the other's fence, whatever stands between them.
 - A lane is every shortest way between two fences. A village's boundary is its fences and the outer
-  edges of its lanes. Lanes can still be built on, and that doesn't break them.
+  edges of its lanes. All the open ground inside is green, even the middle of a wide lane or a pocket
+  between just two households. The rest of a lane can be built on, and that doesn't break it.
+- A household inside a village's outline needn't be in that village, and can then join another. An
+  offer highlights the households that would join. Once it has fused, they aren't marked.
 - Rings of the same households are offered separately only if their greens differ.
 - A household in a village keeps its reach. The village adds none of its own.
 - There's no passing. A player who can't build is skipped, and leftover huts score nothing.
 - You go first in the first game, and the players then take turns going first. A game in which
   nobody has built doesn't count.
-- Quitting an unfinished game with q asks first, in a window of any size. Ctrl-C doesn't ask. Nothing
-  is saved.
+- Quitting an unfinished game with q asks first, in a window of any size. The rival plays on behind
+  that question, but waits while the rules are shown or the window is too small.
+- Nothing is saved.

@@ -20,6 +20,7 @@ ruthless rival.
 - Each player has 40 huts. You can't build where the rival has more neighbors than you (`×`), nor
   the rival where you have more (`•`). A cell's neighbors are the loose huts that touch it and the
   households that reach it.
+- Each hut of a ring touches exactly two others of it, so a loop with a shortcut isn't offered.
 - A **household**, fenced in yellow, scores a point for each hut and each cell of its yard. It's a
   neighbor of everything within 2 steps of its fence, or 3 steps if it has 8 huts, or 4 if it has 12.
   So a small ring is quick, and a sprawling one holds more ground and links to farther households.
@@ -36,8 +37,8 @@ Rings:
 - No hut is in two households, and no household is in two villages. Each is made of its owner's
   pieces.
 - Every household and village has some empty ground that its boundary cuts off from the edge of the
-  plain, and that ground stays empty. That a village's boundary follows its fences and lanes is only
-  tested.
+  plain, and that ground stays empty. No other ground becomes a yard or a green, and neither counts
+  a cell twice. That a village's boundary follows its fences and lanes is only tested.
 - No closed ring of huts around empty ground is ever overlooked: while one stands, it's on offer.
 - When a household fuses, every ring of households through it is found, with each green that it
   can have. Working out a ring's green, and so whether it has one, is only tested.
@@ -51,7 +52,7 @@ Moves and scores:
   is the player with more points. A village is worth more than three times its households.
 - The players alternate, and only one who can't build is skipped. The game is over just when neither
   can build, which comes after a limited number of decisions.
-- The rival's moves are never refused, and it takes the village that scores most.
+- The rival's moves are never refused. Offered several villages, it takes the one that scores most.
 - Confirming builds at the cursor or fuses the selected offer, and never makes the rival's move.
 
 The proofs are about calls that return. They don't show that the searches for rings finish in good
@@ -64,7 +65,8 @@ They take the grid's steps and distances as given, and stop short of the screen 
   nothing is offered twice.
 - Whole random games check that no ring of huts or of households is left standing, and that each
   player's huts add up to 40.
+- In random positions, the plain highlights just the fences, yards and green that an offer would fuse.
+- A whole game against each rival is played by its keys, and compared with one that has no screen.
 - The grid's distances are compared with walks between every two cells.
 - Examples cover how well the rival plays, who goes first, the keys and the question before quitting.
-  They also cover the screen, including that the highlighted ring is the one that fuses and that the
-  right winner is named.
+  They also cover the screen, including that the right winner is named.
