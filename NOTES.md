@@ -1,21 +1,6 @@
 # Notes
 
 ## Open questions
-SPEC.md is a short brief. These are the places where it had to be read one way or another.
-
-- **What stops a player from blocking every ring?** If a hut could go anywhere, one hut would spoil
-  any ring that's nearly closed, and two ruthless rivals averaged one point a game. So a hut can't
-  be built where the other player has more neighbors than the builder. The brief has no such rule.
-- **Is a loop with a shortcut a ring of its own?** Not among huts: each hut of a ring touches
-  exactly two others of it. Otherwise every spare hut beside a ring would double the offers. A move
-  that closes any loop around open ground still closes a ring. But where two rings of six share two
-  huts, you're offered each for 7 points, and not the ten huts around both for 12. The alternative is
-  to offer a loop with a shortcut if there's open ground on both sides of it.
-- **Should a long list of offers be cut or ranked?** All are listed, fewest huts first, and a key
-  moves by one. A thick wall can close 20,412 rings at once. The alternatives are to list the highest
-  score first, or to offer only the best ring for each yard.
-- **How near is "near its fence"?** Two steps, and more for a longer fence.
-- **Is there a level above the village?** No. The brief names none.
 - **Should every way of losing an unfinished game ask first?** Only q does. Ctrl-C quits at once, and
   1, 2 or 3 on the page of rules starts a new game at once, even if you only came to read. Both could
   ask as q does.
@@ -23,15 +8,23 @@ SPEC.md is a short brief. These are the places where it had to be read one way o
 ## Rules that must always hold
 1. A hut is in at most one household, and a household is in at most one village.
 2. Every ring encloses some empty ground, and that ground stays empty.
-3. When a move closes several rings, I'm offered all of them, and the one that I choose is the one
-   that fuses. No closed ring is ever overlooked.
+3. When a move closes several rings, I'm offered each of them once, and the one that I choose is the
+   one that fuses. No closed ring is ever overlooked.
 4. A hut is built only on open ground, and is never moved, removed or given to the other player.
 5. A village scores far more than the households in it, and nobody's score ever goes down.
 6. The rival plays by the same rules as I do, and every game comes to an end.
 
 ## Other rules that a player would notice
 - The plain has 11 rows, of 13 and 12 cells in turn. Its edge is no part of any ring.
+- Nobody builds where they're outnumbered. Otherwise one hut would spoil any ring that's nearly closed.
+- A loop of huts with a shortcut isn't a ring of its own. Two rings of six that share two huts are two
+  offers, and not three.
+- "Near its fence" is two steps, and more for a longer fence. README.md gives reach and scores.
+- There's no level above the village.
 - A ring that's closed has to fuse. If a move closes just one, nothing is asked.
+- The list of offers is never cut. It's ranked by the points shown, most first, and then by fewest
+  pieces. Villages that are still tied go by smallest green, and any other tie stays in the order that
+  the search found it. The first offer is selected at the start.
 - If the household that you choose closes several villages, you then choose among those.
 - Huts of either player may stand inside a ring. They stay loose, and aren't part of its yard or green.
 - Another ring's yard or green doesn't count as empty ground.
