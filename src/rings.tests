@@ -58,6 +58,17 @@ test "one hut can close two small rings and the large one around both" {
   expect sizes_in(picture) == [(6, 1), (8, 2), (11, 3)]  // The last leaves out the middle hut.
 }
 
+test "two rings of six that share two huts are two offers, and not three" {
+  picture = """
+    . o o .
+     o . o .
+    . * o .
+     o . o .
+    . o o .
+    """
+  expect sizes_in(picture) == [(6, 1), (6, 1)]
+}
+
 test "huts that have fused aren't used again" {
   var board = board_of("""
     . o o o o

@@ -25,6 +25,18 @@ test "it takes the largest household, if none leads to a village" {
   expect score.total(current.board, :rival) == 14
 }
 
+test "of two households that it values alike, it takes the one with fewer huts" {
+  // Each ring counts twice, along with its best neighbor: 7 + 7 + 13 and 10 + 10 + 7.
+  neighbors = huts_around([at(4, 2), at(3, 3), at(2, 4), at(22, 2)])
+  both = huts_around([at(12, 2), at(15, 3), at(17, 3)]).filter(hut => hut != at(14, 2))
+  var current = after_rival_builds(neighbors + both + [at(14, 2)]), rng = random.new(1)
+  :choosing_household(offers) = copy current.phase else panic("nothing was offered")
+  expect offers.map(offer => worth(current.board, offer, 12, :keen)) == [27.0, 27.0]
+
+  act(edit current, :keen, edit rng)
+  expect current.board.households[2].yard == [at(12, 2)]
+}
+
 test "it takes the village that scores most" {
   huts = [at(3, 1), at(12, 4), at(9, 1), at(6, 4)].flat_map(yard => huts_around([yard]))
   var current = after_rival_builds(huts), rng = random.new(1)
