@@ -27,7 +27,7 @@ ruthless rival.
 - A **village**, outlined in magenta, is a ring of three or more neighboring households. It adds
   three times their points, and three for each cell of its green. The smallest adds 66.
 - A piece joins only one ring, and nobody builds on a yard or a green. If a move closes several
-  rings, its player chooses one.
+  rings, its player chooses one from a list that has the most points first.
 - The game ends when neither player can build, and the higher score wins.
 
 ## What's proved
@@ -44,6 +44,8 @@ Rings:
   can have. Working out a ring's green, and so whether it has one, is only tested.
 - A ring fuses without asking only if it's the only one. Otherwise any ring on offer can be chosen,
   its pieces are still loose and its ground is still open, and it's the one that fuses.
+- The rings that a move closes are ranked by most points, and then by fewest pieces. That the screen
+  lists them in that order is only tested.
 
 Moves and scores:
 - A hut is accepted just where the rules above allow it. It takes one from its builder's supply, and

@@ -1,5 +1,7 @@
 import random
+import ./app { App }
 import ./helpers { add_household, at, board_of, huts_around, marked }
+import ./hints
 import ./village_model
 
 fn your_turn_on(board: Board) -> Game { Game { board, turn: :you } }
@@ -79,6 +81,27 @@ test "a move that closes several rings waits for a choice" {
   choice = each(0..3)
   game.choose(choice)
   expect game.board.households == [offers[choice]] and game.turn == :rival
+}
+
+// These boards are set up by hand, since in a game the ring around both yards would fuse earlier.
+test "households are listed by their points and then by fewest huts, and the first is selected" {
+  (theirs, second) = each((0, "6 huts, reach 2: +7"), (2, "9 huts, reach 3: +10"))
+  inside = [at(6, 4), at(7, 5)][..theirs]
+  var board = Board.new()
+  for cell in inside { board.build_hut(:rival, cell) }
+  for cell in huts_around(inside + [at(8, 4), at(12, 4), at(14, 4)]) {
+    if cell != at(10, 4) { board.build_hut(:you, cell) }
+  }
+
+  var game = your_turn_on(board)
+  game.build(at(10, 4))
+  expect List.filled_by(game.offer_count(), offer => hints.about_offer(game, offer))
+    == ["8 huts, reach 3: +10", second]
+
+  var state = App.new(game, 1)
+  state.page = :plain
+  state.confirm()
+  expect state.game.board.households.map(household => household.yard) == [[at(12, 4), at(14, 4)]]
 }
 
 test "a household that closes one village fuses it at once" {

@@ -4,8 +4,9 @@ part proofs/rings
 import ./board { Board }
 import ./grid { Cell }
 import ./pieces { Household, Player, Village }
+import ./score
 
-// Returns every household that a hut of `owner` on `cell` closes, smallest first. It doesn't matter
+// Returns every household that a hut of `owner` on `cell` closes, best first. It doesn't matter
 // whether that hut has been built yet.
 //
 // Each hut of a ring touches exactly two others of it, so a loop with a shortcut isn't a ring.
@@ -16,6 +17,14 @@ pub fn households_closed_by(board: Board, owner: Player, cell: Cell) -> List<Hou
   claim every ring: List<Cell> {
     if is_ring_through(board, owner, cell, ring) {
       result.any(household => grid.same_cells(household.huts(), ring))
+    }
+  }
+
+  // Most points come first, and then fewest huts.
+  claim every later in 0..result.size {
+    every earlier in 0..later {
+      lead = score.household_points(result[earlier]) - score.household_points(result[later])
+      lead > 0 or (lead == 0 and result[earlier].huts().size <= result[later].huts().size)
     }
   }
 
@@ -32,7 +41,7 @@ pub fn households_closed_by(board: Board, owner: Player, cell: Cell) -> List<Hou
     prove is_ring_through(board, owner, cell, listed)
   }
 
-  found.sorted_by(household => household.huts().size)
+  found.sorted_by(household => (-score.of_household(household), household.huts().size))
 }
 
 // The household's ring starts at `cell` and goes on through loose huts, and its yard is open.
@@ -114,7 +123,7 @@ fn extend_hut_chain(
   }
 }
 
-// Returns every village that the newest household closes, smallest first.
+// Returns every village that the newest household closes, best first.
 pub fn villages_closed_by_newest(board: Board) -> List<Village> {
   require not board.households.is_empty()
   proved require not board.villages.any(village => village.members.has(board.households.size - 1))
@@ -127,9 +136,20 @@ pub fn villages_closed_by_newest(board: Board) -> List<Village> {
     }
   }
 
+  // Most points come first, and then fewest households.
+  claim every later in 0..result.size {
+    every earlier in 0..later {
+      lead = score.village_points(board.households, result[earlier])
+        - score.village_points(board.households, result[later])
+      lead > 0 or (lead == 0 and result[earlier].members.size <= result[later].members.size)
+    }
+  }
+
   var chain: List<Size> = [board.households.size - 1], found = List<Village>()
   extend_household_chain(board, edit chain, edit found)
-  found.sorted_by(village => (village.members.size, village.green.size))
+  found.sorted_by(
+    village => (-score.of_village(board, village), village.members.size, village.green.size)
+  )
 }
 
 pub spec fn is_closed_by_newest(board: Board, village: Village) -> Bool {

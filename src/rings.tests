@@ -55,7 +55,7 @@ test "one hut can close two small rings and the large one around both" {
      o . . o .
     . o o o .
     """
-  expect sizes_in(picture) == [(6, 1), (8, 2), (11, 3)]  // The last leaves out the middle hut.
+  expect sizes_in(picture) == [(11, 3), (8, 2), (6, 1)]  // The first leaves out the middle hut.
 }
 
 test "two rings of six that share two huts are two offers, and not three" {
@@ -140,7 +140,7 @@ test "one household can close two villages and the one around both" {
   // The last two households each touch all of the others.
   var board = with_households([(3, 1), (12, 4), (9, 1)])
   add_household(edit board, :you, [at(6, 4)])
-  expect villages_in(board) == [([0, 2, 3], 1), ([1, 2, 3], 1), ([0, 1, 2, 3], 2)]
+  expect villages_in(board) == [([0, 1, 2, 3], 2), ([0, 2, 3], 1), ([1, 2, 3], 1)]
 }
 
 test "the same households are offered once for each green that they can enclose" {
@@ -149,7 +149,7 @@ test "the same households are offered once for each green that they can enclose"
   add_household(edit board, :you, grid.adjacent(at(5, 7)) + [at(5, 7)])
   add_household(edit board, :you, [at(13, 9), at(15, 9)])
   expect villages_in(board).filter(((members, _)) => members.size == 4)
-    == [([0, 1, 2, 3], 2), ([0, 1, 2, 3], 6), ([0, 1, 2, 3], 8)]
+    == [([0, 1, 2, 3], 8), ([0, 1, 2, 3], 6), ([0, 1, 2, 3], 2)]
 }
 
 test "households that have fused aren't used again" {
@@ -238,9 +238,12 @@ test "the villages and lanes that are found are those of a slow model" {
       }
     }
 
-    found =
-      villages_closed_by_newest(board).map(village => (village.members.sorted(), village.green))
+    offers = villages_closed_by_newest(board)
+    found = offers.map(village => (village.members.sorted(), village.green))
     expect found.sorted() == village_model.villages_through(board, board.households.size - 1)
+    expect offers
+      .map(offer => (-score.of_village(board, offer), offer.members.size, offer.green.size))
+      .is_sorted()
     if found.size > 1 { moves_with_a_choice += 1 }
     if Set.of(found.map(((members, _)) => members)).size < found.size { choices_of_green += 1 }
   }

@@ -172,8 +172,9 @@ pub fn act(edit current: Game, skill: Skill, edit rng: Rng) {
 
   spare_huts = current.side(current.turn).huts_left
   choice = match current.phase {
-    :choosing_household(offers) =>
-      offers.find_max_by(offer => worth(current.board, offer, spare_huts, skill))
+    :choosing_household(offers) => offers.find_max_by(
+      offer => (worth(current.board, offer, spare_huts, skill), -offer.huts().size)
+    )
     :choosing_village(offers) => offers.find_max_by(offer => score.of_village(current.board, offer))
     :building | :over => none
   }

@@ -34,6 +34,13 @@ fn Seat.plain(self) -> Frame {
   frame
 }
 
+// Returns the lines of the side panel.
+fn Seat.panel(edit self) -> List<Text> {
+  var frame = @frame()
+  for line in 0..picture.height { frame.put(0, line, " ".repeat(picture.width), Style {}) }
+  frame.text().lines()[..picture.height].map(line => "{line.trim()}")
+}
+
 // A character of the plain that's in reverse video. Its place is counted from the first cell.
 data Highlight { column: Int, line: Int, char: Char, color: tui.Color }
 
@@ -160,7 +167,7 @@ test "every household is offered, and Enter fuses the one that's selected" {
   )
 
   (keys, hut_count) =
-    each(("", 6), ("j", 8), ("ll", 11), ("k", 11), ("jjj", 6), (down, 8), (up, 11), (right, 8))
+    each(("", 11), ("j", 8), ("ll", 6), ("k", 6), ("jjj", 11), (down, 8), (up, 6), (right, 8))
   _ = seat.press("{keys}\r")
   expect seat.state.game.board.households.map(household => household.huts().size) == [hut_count]
 }
@@ -207,7 +214,7 @@ test "every village is offered too" {
   expect screen.contains("Choose a village")
     and screen.contains("1 of 3")
     and screen.contains("4 households: +90")
-  _ = seat.press("jj\r")
+  _ = seat.press("\r")
   expect score.total(seat.state.game.board, :you) == 28 + 90
 }
 
@@ -215,7 +222,7 @@ test "choosing a household that closes several villages leads to another choice"
   others = [at(12, 4), at(9, 7), at(11, 1)].flat_map(yard => huts_around([yard]))
   var seat = Seat(after_building(others + marked(two_yards, 'o')))
   expect seat.build(at(2, 2)).contains("Choose a household")
-  screen = seat.press("jj\r")
+  screen = seat.press("\r")
   expect screen.contains("Choose a village") and screen.contains("1 of ")
   expect seat.state.game.board.villages.is_empty()
 }
@@ -229,18 +236,34 @@ test "the village that's highlighted and listed is the one that fuses" {
   expect fused.green == green and screen.contains("> {fused.members.size} households")
 }
 
-test "an offer shows whether a household inside its outline would join the village" {
-  // The first household stands amid the other three, which can fuse with it or without it.
-  huts = huts_around([at(13, 5)])
-    + huts_around([at(18, 6)])
-    + huts_around(grid.adjacent(at(7, 3)) + [at(7, 3)])
-    + huts_around([at(13, 1), at(15, 1)])
-  var seat = Seat(after_building(huts[..31]))
-  _ = seat.build(huts[31])
+// The first household stands amid the other three, which can fuse with it or without it.
+const four_households = huts_around([at(13, 5)])
+  + huts_around([at(18, 6)])
+  + huts_around(grid.adjacent(at(7, 3)) + [at(7, 3)])
+  + huts_around([at(13, 1), at(15, 1)])
 
+fn seat_with_five_offers() -> Seat {
+  var seat = Seat(after_building(four_households[..31]))
+  _ = seat.build(four_households[31])
+  seat
+}
+
+test "villages are listed by their points, and the first is selected" {
+  var seat = seat_with_five_offers()
+  expect seat.panel().filter(line => line.contains("households")) == [
+    "> 4 households: +138",
+    "4 households: +132",
+    "3 households: +117",
+    "3 households: +111",
+    "3 households: +81",
+  ]
+}
+
+test "an offer shows whether a household inside its outline would join the village" {
+  var seat = seat_with_five_offers()
   expect seat.press("jj").contains("> 3 households: +117")
   without_it = seat.plain().runs()
-  expect seat.press("jj").contains("> 4 households: +138")
+  expect seat.press("kk").contains("> 4 households: +138")
   expect seat.plain().runs() != without_it
 }
 
@@ -445,8 +468,9 @@ test "an offer says whether it leads to a village" {
   // The smallest ring doesn't reach these households.
   others = huts_around([at(14, 2), at(12, 6)])
   var seat = Seat(after_building(others + marked(two_yards, 'o')))
-  expect not seat.build(at(2, 2)).contains("closes a village")
+  expect seat.build(at(2, 2)).contains("closes a village")
   expect seat.press("j").contains("closes a village")
+  expect not seat.press("j").contains("closes a village")
 }
 
 test "households that are in a village show no lanes" {
