@@ -401,6 +401,42 @@ test "the players take turns starting a new game" {
   expect seat.press("n3").contains("Your turn")
 }
 
+const give_up = "Give up this game and start another?"
+
+test "picking a rival asks before it gives up an unfinished game" {
+  var seat = Seat { state: App.new(Game.new(:you), 1), session: ui.Session.new((80, 24)) }
+  _ = seat.press("1")
+  _ = seat.build(at(4, 2))
+  seat.wait_for_rival()
+  expect seat.press("?3").contains(give_up)
+  for key in ["\r", " ", "1", "q"] { expect seat.press(key).contains(give_up) }
+
+  kept = seat.press("n")
+  expect kept.contains("Rival (gentle)") and kept.count("39 huts left") == 2
+  expect not kept.contains(give_up) and seat.state.cursor == at(4, 2)
+
+  expect not seat.press("n3\x1b").contains(give_up)
+  next = seat.press("n2y")
+  expect next.contains("Rival (keen)") and next.count("40 huts left") == 2
+  expect next.contains("The rival is thinking")
+}
+
+test "keeping a game keeps the offer that was selected" {
+  var seat = seat_with_five_offers()
+  expect seat.press("jj?1n").contains("3 of 5")
+  _ = seat.press("\r")
+  expect score.total(seat.state.game.board, :you) == 43 + 117
+}
+
+test "picking a rival doesn't ask if nobody has built, or if the game is over" {
+  var seat = Seat(each(Game.new(:you), finished_with([at(3, 5)], [at(21, 5)])))
+  (keys, name) = each(("n2", "Rival (keen)"), ("n3", "Rival (ruthless)"))
+  screen = seat.press(keys)
+  expect not screen.contains(give_up)
+    and screen.contains(name)
+    and screen.count("40 huts left") == 2
+}
+
 test "quitting an unfinished game asks first" {
   var seat = Seat()
   _ = seat.build(at(0, 0))
