@@ -11,7 +11,7 @@ pub type Arrow = left | right | up | down
 pub type Page = rules | plain | confirm_quit
 
 pub type App {
-  pub page: Page = :rules,
+  pub readonly page: Page = :rules,
   pub readonly game: Game,
   pub readonly skill: Skill = :keen,
   pub readonly cursor: Cell = grid.cell_count / 2,
@@ -22,8 +22,25 @@ pub type App {
 }
   claim @offer == 0 or (@game.turn == :you and @offer < @game.offer_count())
 
+  // An unfinished game is never lost unless a question is up.
+  claim every method {
+    if (old self).is_under_way() and (old @page) is :rules | :plain {
+      @skill == old @skill and @first_player == old @first_player and every cell: Cell {
+        (old @game).board.hut_owner(cell) is none
+          or @game.board.hut_owner(cell) == (old @game).board.hut_owner(cell)
+      }
+    }
+  }
+
 pub fn App.new(take first_game: Game, seed: u64) -> App {
   App { game: first_game, rng: random.new(seed) }
+}
+
+pub fn App.turn_to(edit self, page: Page) {
+  // The game, its rival, the cursor, the offer and who goes first next time all stay as they are.
+  claim identical(self, App { ..old self, page })
+
+  @page = page
 }
 
 // The players take turns going first, and a game in which nobody has built doesn't count.

@@ -99,7 +99,7 @@ test "households are listed by their points and then by fewest huts, and the fir
     == ["8 huts, reach 3: +10", second]
 
   var state = App.new(game, 1)
-  state.page = :plain
+  state.turn_to(:plain)
   state.confirm()
   expect state.game.board.households.map(household => household.yard) == [[at(12, 4), at(14, 4)]]
 }

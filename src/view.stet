@@ -40,14 +40,14 @@ pub fn show(edit state: App) {
 }
 
 fn ask_to_quit(edit state: App) {
-  if state.is_under_way() { state.page = :confirm_quit } else { ui.quit() }
+  if state.is_under_way() { state.turn_to(:confirm_quit) } else { ui.quit() }
 }
 
 fn quit_dialog(edit state: App) {
   ui.dialog("quit", "Leave this game unfinished?", () => {
     if ui.is_pressed(:char('y'), help: "quit") { ui.quit() }
     if ui.is_pressed(:char('n'), help: "keep playing") or ui.is_pressed(:escape) {
-      state.page = :plain
+      state.turn_to(:plain)
     }
 
     ui.key_help()
@@ -71,7 +71,7 @@ fn rules_and_menu(edit state: App) {
   }
 
   if ui.is_pressed(:escape) or ui.is_pressed(:char('?')) or ui.is_pressed(:enter) {
-    if state.has_begun() { state.page = :plain } else { state.start_game(state.skill) }
+    if state.has_begun() { state.turn_to(:plain) } else { state.start_game(state.skill) }
   }
 
   if ui.is_pressed(:char('q')) { ask_to_quit(edit state) }
@@ -97,7 +97,7 @@ fn play(edit state: App) {
   }
 
   if ui.is_pressed(:enter) or ui.is_pressed(:char(' ')) { state.confirm() }
-  if ui.is_pressed(:char('?')) or ui.is_pressed(:char('n')) { state.page = :rules }
+  if ui.is_pressed(:char('?')) or ui.is_pressed(:char('n')) { state.turn_to(:rules) }
   if ui.is_pressed(:char('q')) { ask_to_quit(edit state) }
   if state.is_rivals_turn() and ui.every("rival", rival_delay) { state.let_rival_act() }
 }

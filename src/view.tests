@@ -13,7 +13,7 @@ type Seat { state: App, session: ui.Session }
 
 fn Seat.new(take current: Game = Game.new(:you)) -> Seat {
   var state = App.new(current, 1)
-  state.page = :plain
+  state.turn_to(:plain)
   Seat { state, session: ui.Session.new((80, 24)) }
 }
 
@@ -473,6 +473,67 @@ test "no keys make the view panic" (choices: List<u8>, is_choosing: Bool) {
     seat.session.advance(100ms)
     expect not seat.press("").is_empty()
   }
+}
+
+// Returns a new game, one with a hut each, or one in which either player has a ring to choose.
+fn any_seat(edit rng: Rng) -> Seat {
+  huts = marked(two_yards, 'o') + [at(2, 2)]
+  Seat(match rng.below(4) {
+    0 => Game.new(:you)
+    1 => after_building([at(0, 0)])
+    2 => after_rival_builds(huts)
+    else => until_a_choice(huts) else panic("nothing was offered")
+  })
+}
+
+// Waits, resizes the window or presses a key, whether or not the screen listens for it. Returns the
+// key, if there was one.
+fn Seat.do_anything(edit self, edit rng: Rng) -> tui.Event? {
+  keys: List<tui.Key> = "123ynq? ".char_list().map(char => tui.Key.char(char)) + [:enter, :escape]
+  events = @session.active_events() + keys.map(key => tui.Event.key(key, :plain))
+  var sent: tui.Event? = none
+  match rng.below(8) {
+    0 => @session.resize(if rng.below(3) == 0 { (60, 20) } else { (80, 24) })
+    1 | 2 => @session.advance(300ms)
+    else => sent = events[rng.below(events.size)]
+  }
+
+  if sent is some(event) { @session.send_event(event) }
+  _ = @frame()
+  sent
+}
+
+fn has_question(screen: Str) -> Bool {
+  screen.contains(give_up) or screen.contains("Leave this game unfinished?")
+}
+
+test "an unfinished game is lost just when you answer y to a question" {
+  set_time_limit(120s)
+  var rng = random.new(1), quit = 0, given_up = 0
+  for _ in 0..100 {
+    var seat = any_seat(edit rng)
+    for _ in 0..80 {
+      before = copy seat.state.game.board
+      was_asked = has_question(seat.press(""))
+      said_yes = seat.do_anything(edit rng) is some(:key(:char('y'), :plain)) and was_asked
+
+      huts = grid.all_cells.filter(cell => before.hut_owner(cell) is not none)
+      is_lost = huts.any(cell => {
+        seat.session.has_quit() or seat.state.game.board.hut_owner(cell) != before.hut_owner(cell)
+      })
+
+      expect is_lost == said_yes
+
+      if seat.session.has_quit() {
+        quit += 1
+        break
+      }
+
+      if is_lost { given_up += 1 }
+    }
+  }
+
+  expect quit >= 20 and given_up >= 20
 }
 
 test "the panel says what a hut would close, and then what it closed" {
