@@ -1,9 +1,7 @@
 # Notes
 
 ## Open questions
-- **Should every way of losing an unfinished game ask first?** Only q does. Ctrl-C quits at once, and
-  1, 2 or 3 on the page of rules starts a new game at once, even if you only came to read. Both could
-  ask as q does.
+None.
 
 ## Rules that must always hold
 1. A hut is in at most one household, and a household is in at most one village.
@@ -13,6 +11,7 @@
 4. A hut is built only on open ground, and is never moved, removed or given to the other player.
 5. A village scores far more than the households in it, and nobody's score ever goes down.
 6. The rival plays by the same rules as I do, and every game comes to an end.
+7. No key but Ctrl-C loses an unfinished game unless I answer y.
 
 ## Other rules that a player would notice
 - The plain has 11 rows, of 13 and 12 cells in turn. Its edge is no part of any ring.
@@ -39,6 +38,9 @@
 - There's no passing. A player who can't build is skipped, and leftover huts score nothing.
 - You go first in the first game, and the players then take turns going first. A game in which
   nobody has built doesn't count.
-- Quitting an unfinished game with q asks first, in a window of any size. The rival plays on behind
-  that question, but waits while the rules are shown or the window is too small.
+- q asks before it leaves an unfinished game, in a window of any size. So do 1, 2 and 3, which pick a
+  rival on the page of rules. Nothing is asked if nobody has built, or if the game is over.
+- A question takes only y, n and Esc. After n or Esc you're on the plain, with the rival, the cursor,
+  the selected offer and who goes first next time as they were.
+- The rival plays on behind a question, but waits while the rules are shown or the window is too small.
 - Nothing is saved.

@@ -13,8 +13,9 @@ ruthless rival.
 |-|-|
 | Arrows, or h j k l | Moves the cursor, or picks among the rings on offer |
 | Enter or Space | Builds a hut, or fuses the ring that you picked |
-| ? or n | Shows the rules, and offers a new game |
-| q | Quits |
+| ? or n | Shows the rules, where 1, 2 or 3 starts a new game, asking first if yours is unfinished |
+| q | Quits, asking first if your game is unfinished |
+| Ctrl-C | Quits at once |
 
 ## The rules
 - Each player has 40 huts. You can't build where the rival has more neighbors than you (`×`), nor

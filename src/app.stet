@@ -8,7 +8,7 @@ import ./rival { Skill }
 
 pub type Arrow = left | right | up | down
 
-pub type Page = rules | plain | confirm_quit
+pub type Page = rules | plain | confirm_quit | confirm_new_game(Skill)
 
 pub type App {
   pub readonly page: Page = :rules,
@@ -45,6 +45,8 @@ pub fn App.turn_to(edit self, page: Page) {
 
 // The players take turns going first, and a game in which nobody has built doesn't count.
 pub fn App.start_game(edit self, skill: Skill) {
+  proved require not @is_under_way() or @page == :confirm_new_game(skill)
+
   first_player = if @has_begun() { @first_player.other() } else { @first_player }
   self = App { page: :plain, game: Game.new(first_player), skill, first_player, rng: @rng }
 }

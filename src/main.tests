@@ -19,9 +19,10 @@ test "q quits, and the terminal is put back" {
   expect Stdout.out.contains("39 huts left")
 }
 
-test "Ctrl-C isn't a success" {
+test "Ctrl-C quits at once on every page, and isn't a success" {
   run_as_written()
-  Stdin.after(1s, "\x03")
+  keys = each("", "2 ", "2 ?", "2 q", "2 ?1")
+  Stdin.after(1s, "{keys}\x03")
   expect main() == 130
 }
 

@@ -36,16 +36,31 @@ pub fn show(edit state: App) {
     }
   })
 
-  if state.page is :confirm_quit { quit_dialog(edit state) }
+  match state.page {
+    :confirm_quit => question(edit state, "Leave this game unfinished?", "quit")
+    :confirm_new_game(_) => question(edit state, "Give up this game and start another?", "new game")
+    :rules | :plain => {}
+  }
 }
 
 fn ask_to_quit(edit state: App) {
   if state.is_under_way() { state.turn_to(:confirm_quit) } else { ui.quit() }
 }
 
-fn quit_dialog(edit state: App) {
-  ui.dialog("quit", "Leave this game unfinished?", () => {
-    if ui.is_pressed(:char('y'), help: "quit") { ui.quit() }
+fn ask_to_start(edit state: App, skill: Skill) {
+  if state.is_under_way() {
+    state.turn_to(:confirm_new_game(skill))
+  } else {
+    state.start_game(skill)
+  }
+}
+
+fn question(edit state: App, title: Str, yes_help: Str) {
+  ui.dialog("question", title, () => {
+    if ui.is_pressed(:char('y'), help: yes_help) {
+      if state.page is :confirm_new_game(skill) { state.start_game(skill) } else { ui.quit() }
+    }
+
     if ui.is_pressed(:char('n'), help: "keep playing") or ui.is_pressed(:escape) {
       state.turn_to(:plain)
     }
@@ -67,7 +82,7 @@ fn rules_and_menu(edit state: App) {
   )
 
   for skill in Skill.all {
-    if ui.is_pressed(:char(skill_key(skill))) { state.start_game(skill) }
+    if ui.is_pressed(:char(skill_key(skill))) { ask_to_start(edit state, skill) }
   }
 
   if ui.is_pressed(:escape) or ui.is_pressed(:char('?')) or ui.is_pressed(:enter) {

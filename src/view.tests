@@ -395,10 +395,10 @@ test "the players take turns starting a new game" {
   var seat = Seat()
   expect seat.press("n1").contains("Your turn")
   _ = seat.build(at(0, 0))
-  expect seat.press("n2").contains("thinking") and not seat.state.has_begun()
+  expect seat.press("n2y").contains("thinking") and not seat.state.has_begun()
   expect seat.press("n2").contains("thinking")
   seat.wait_for_rival()
-  expect seat.press("n3").contains("Your turn")
+  expect seat.press("n3y").contains("Your turn")
 }
 
 const give_up = "Give up this game and start another?"
