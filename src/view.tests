@@ -463,6 +463,18 @@ test "quitting doesn't ask if nobody has built" {
   expect seat.session.has_quit()
 }
 
+test "the rival waits while a question is up, and goes on once you're back" {
+  var seat = Seat()
+  _ = seat.build(at(0, 0))
+  _ = seat.press(each("q", "?2"))
+  seat.session.advance(5s)
+  expect has_question(seat.press("")) and seat.state.game.side(:rival).huts_left == 40
+
+  expect seat.press("n").contains("The rival is thinking")
+  seat.session.advance(rival_delay)
+  expect seat.press("").contains("Your turn") and seat.state.game.side(:rival).huts_left == 39
+}
+
 test "no keys make the view panic" (choices: List<u8>, is_choosing: Bool) {
   var seat = Seat(after_building(marked(two_yards, 'o')))
   _ = if is_choosing { seat.build(at(2, 2)) } else { seat.press("") }
