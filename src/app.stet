@@ -32,6 +32,11 @@ pub type App {
     }
   }
 
+  // Nothing changes behind the rules or a question.
+  claim every method {
+    if @page is not :plain { identical(self, App { ..old self, page: @page }) }
+  }
+
 pub fn App.new(take first_game: Game, seed: u64) -> App {
   App { game: first_game, rng: random.new(seed) }
 }
@@ -74,6 +79,8 @@ fn moved(cell: Cell, arrow: Arrow) -> Cell? {
 }
 
 pub fn App.press_arrow(edit self, arrow: Arrow) {
+  proved require @page is :plain
+
   @refusal = none
   if @is_choosing() {
     shift = if arrow is :left | :up { -1 } else { 1 }
@@ -85,6 +92,8 @@ pub fn App.press_arrow(edit self, arrow: Arrow) {
 
 // Builds at the cursor, or fuses the ring that's selected.
 pub fn App.confirm(edit self) {
+  proved require @page is :plain
+
   // You can't make the rival's move for it.
   claim if (old @game).turn == :rival { identical(@game, old @game) }
 
@@ -115,6 +124,7 @@ pub fn App.confirm(edit self) {
 
 pub fn App.let_rival_act(edit self) {
   require @is_rivals_turn()
+  proved require @page is :plain
 
   rival.act(edit @game, @skill, edit @rng) catch refusal {
     panic("the rival's move was refused: {refusal.name}")

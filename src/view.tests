@@ -548,6 +548,30 @@ test "an unfinished game is lost just when you answer y to a question" {
   expect quit >= 20 and given_up >= 20
 }
 
+test "a question takes only y, n and Esc, and nothing changes behind it" {
+  set_time_limit(120s)
+  var rng = random.new(2), rival_waits = 0
+  for _ in 0..100 {
+    var seat = any_seat(edit rng)
+    for _ in 0..80 {
+      if seat.session.has_quit() { break }
+      was_asked = has_question(seat.press(""))
+      var expected = copy seat.state
+      sent = seat.do_anything(edit rng)
+      if not was_asked or sent is some(:key(:char('y'), :plain)) { continue }
+
+      if sent is some(:key(:char('n') | :escape, :plain)) { expected.turn_to(:plain) }
+      state = seat.state
+      expect state.page == expected.page and not seat.session.has_quit()
+      expect state.game == expected.game and state.skill == expected.skill
+      expect state.cursor == expected.cursor and state.offer == expected.offer
+      if sent is none and expected.is_rivals_turn() { rival_waits += 1 }
+    }
+  }
+
+  expect rival_waits >= 20
+}
+
 test "the panel says what a hut would close, and then what it closed" {
   huts = huts_around([at(3, 1)])
   var seat = Seat(after_building(huts[1..]))
