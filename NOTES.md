@@ -11,7 +11,8 @@ None.
 4. A hut is built only on open ground, and is never moved, removed or given to the other player.
 5. A village scores far more than the households in it, and nobody's score ever goes down.
 6. The rival plays by the same rules as I do, and every game comes to an end.
-7. No key but Ctrl-C loses an unfinished game unless I answer y.
+7. No key but Ctrl-C loses an unfinished game unless I answer y, and the game doesn't change while a
+   question is up.
 
 ## Other rules that a player would notice
 - The plain has 11 rows, of 13 and 12 cells in turn. Its edge is no part of any ring.
@@ -42,5 +43,5 @@ None.
   rival on the page of rules. Nothing is asked if nobody has built, or if the game is over.
 - A question takes only y, n and Esc. After n or Esc you're on the plain, with the rival, the cursor,
   the selected offer and who goes first next time as they were.
-- The rival plays on behind a question, but waits while the rules are shown or the window is too small.
+- The rival waits while a question is up, the rules are shown or the window is too small.
 - Nothing is saved.

@@ -57,6 +57,10 @@ Moves and scores:
   can build, which comes after a limited number of decisions.
 - The rival's moves are never refused. Offered several villages, it takes the one that scores most.
 - Confirming builds at the cursor or fuses the selected offer, and never makes the rival's move.
+- A new game replaces an unfinished one only while you're being asked about it, and is against the
+  rival that you were asked about. That it takes a y, and that q asks too, is only tested.
+- Nobody moves while the rules or a question are up. Going there and back leaves the game, the cursor,
+  the selected offer and who goes first next time as they were.
 
 The proofs are about calls that return. They don't show that the searches for rings finish in good
 time, or that nothing panics: indexes, arithmetic and a few preconditions are checked as it runs.

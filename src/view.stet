@@ -106,15 +106,18 @@ fn play(edit state: App) {
 
   ui.label(key_help(state), style: dim)
 
+  // The plain is drawn behind a question too, but the game waits.
+  if state.page is not :plain { return }
+
   for arrow in Arrow.all {
     (key, letter) = keys_for(arrow)
     if ui.is_pressed(key) or ui.is_pressed(:char(letter)) { state.press_arrow(arrow) }
   }
 
   if ui.is_pressed(:enter) or ui.is_pressed(:char(' ')) { state.confirm() }
+  if state.is_rivals_turn() and ui.every("rival", rival_delay) { state.let_rival_act() }
   if ui.is_pressed(:char('?')) or ui.is_pressed(:char('n')) { state.turn_to(:rules) }
   if ui.is_pressed(:char('q')) { ask_to_quit(edit state) }
-  if state.is_rivals_turn() and ui.every("rival", rival_delay) { state.let_rival_act() }
 }
 
 table keys_for(arrow: Arrow) -> (tui.Key, Char) {
