@@ -41,6 +41,17 @@ fn Seat.panel(edit self) -> List<Text> {
   frame.text().lines()[..picture.height].map(line => "{line.trim()}")
 }
 
+// Returns the cells of the plain that show this mark in this color.
+fn Seat.showing(self, mark: Char, color: tui.Color) -> List<Cell> {
+  lines = @plain().runs().map(runs => {
+    runs.flat_map(run => run.text.char_list().map(char => (char, run.style.color)))
+  })
+
+  grid.all_cells.filter(cell => {
+    lines[1 + 2 * grid.row_of(cell)].get(2 + 2 * grid.x_of(cell)) == (mark, color)
+  })
+}
+
 // A character of the plain that's in reverse video. Its place is counted from the first cell.
 data Highlight { column: Int, line: Int, char: Char, color: tui.Color }
 
@@ -265,6 +276,25 @@ test "an offer shows whether a household inside its outline would join the villa
   without_it = seat.plain().runs()
   expect seat.press("kk").contains("> 4 households: +138")
   expect seat.plain().runs() != without_it
+}
+
+test "a loose household inside a village's outline doesn't look like a member" {
+  var seat = seat_with_five_offers()
+  _ = seat.press("jj")
+  expect seat.showing('"', :yellow).size == 11
+
+  _ = seat.press("\r")
+  expect score.total(seat.state.game.board, :you) == 160
+  members = grid.adjacent(at(7, 3)) + [at(7, 3), at(18, 6), at(13, 1), at(15, 1)]
+  expect seat.showing('"', :yellow) == [at(13, 5)]
+  expect seat.showing('=', :magenta) == members.sorted()
+
+  seat.go_to(at(13, 5))
+  expect seat.panel().has("In no village.")
+  for cell in members {
+    seat.go_to(cell)
+    expect seat.panel().has("In a village.")
+  }
 }
 
 // Returns the huts of several households of any size, one household after another.
