@@ -364,6 +364,39 @@ test "the plain highlights just the pieces and the ground that an offer would fu
   expect households >= 30 and villages >= 30
 }
 
+// Returns a game that the rival has played to its end, on both sides.
+fn played_out(edit rng: Rng) -> Game {
+  var current = Game.new(:you)
+  while current.phase is not :over { rival.act(edit current, :keen, edit rng) }
+  current
+}
+
+test "a household is shown as in a village just when it's a member of one" {
+  set_time_limit(120s)
+  var rng = random.new(1), kinds = Set<(Player, Bool)>()
+  for _ in 0..8 {
+    var seat = Seat(played_out(edit rng))
+    board = copy seat.state.game.board
+    members = board.villages.flat_map(village => village.members)
+    joined = members.flat_map(member => board.households[member].yard).sorted()
+    loose = grid.all_cells.filter(cell => board.ground[cell] is :yard(_) and not joined.has(cell))
+
+    // The cursor on a household redraws the yards that it reaches.
+    for position, household in board.households {
+      is_member = members.has(position)
+      kinds.add((household.owner, is_member))
+      for cells in [household.fence.wall, household.yard] {
+        seat.go_to(cells[rng.below(cells.size)])
+        expect seat.showing('=', :magenta) == joined and seat.showing('"', :yellow) == loose
+        expect seat.panel().has("In a village.") == is_member
+        expect seat.panel().has("In no village.") != is_member
+      }
+    }
+  }
+
+  expect kinds.size == 4
+}
+
 // Returns a finished game, in which the players' only rings are around these yards.
 fn finished_with(yours: [Cell], rivals: [Cell]) -> Game {
   // The other huts fill the first and last rows in order, so they enclose nothing.
