@@ -13,6 +13,7 @@ None.
 6. The rival plays by the same rules as I do, and every game comes to an end.
 7. No key but Ctrl-C loses an unfinished game unless I answer y, and the game doesn't change while a
    question is up.
+8. A household is shown as in a village just when it's a member of one.
 
 ## Other rules that a player would notice
 - The plain has 11 rows, of 13 and 12 cells in turn. Its edge is no part of any ring.
@@ -33,7 +34,8 @@ None.
   edges of its lanes. All the open ground inside is green, even the middle of a wide lane or a pocket
   between just two households. The rest of a lane can be built on, and that doesn't break it.
 - A household inside a village's outline needn't be in that village, and can then join another. An
-  offer highlights the households that would join. Once it has fused, they aren't marked.
+  offer highlights the households that would join, and their yards change only once it has fused.
+- With the cursor on either player's fence or yard, the panel says "In a village." or "In no village."
 - Rings of the same households are offered separately only if their greens differ.
 - A household in a village keeps its reach. The village adds none of its own.
 - There's no passing. A player who can't build is skipped, and leftover huts score nothing.

@@ -26,7 +26,8 @@ ruthless rival.
   neighbor of everything within 2 steps of its fence, or 3 steps if it has 8 huts, or 4 if it has 12.
   So a small ring is quick, and a sprawling one holds more ground and links to farther households.
 - A **village**, outlined in magenta, is a ring of three or more neighboring households. It adds
-  three times their points, and three for each cell of its green. The smallest adds 66.
+  three times their points, and three for each cell of its green. The smallest adds 66. Its members'
+  yards are drawn as a magenta `=`, and those of loose households as a yellow `"`.
 - A piece joins only one ring, and nobody builds on a yard or a green. If a move closes several
   rings, its player chooses one from a list that has the most points first.
 - The game ends when neither player can build, and the higher score wins.

@@ -22,6 +22,13 @@ pub type Board {
     }
   }
 
+  // Nor is any cell in two yards.
+  claim every later in 0..@households.size {
+    every earlier in 0..later {
+      every cell in @households[later].yard { not @households[earlier].yard.has(cell) }
+    }
+  }
+
   // A household is made of its owner's huts, and its yard stays empty.
   claim every household in @households {
     every cell in household.huts() { @ground[cell] == :fence(household.owner) }
@@ -76,6 +83,18 @@ pub fn Board.has_loose_household(self, owner: Player, at: Size) -> Bool {
   at < @households.size
     and @households[at].owner == owner
     and not @villages.any(village => village.members.has(at))
+}
+
+// Returns whether this cell is the fence or the yard of a village's member. Where an outline runs
+// makes no difference.
+pub fn Board.has_village_member(self, cell: Cell) -> Bool {
+  claim every at in 0..@households.size {
+    if @households[at].huts().has(cell) or @households[at].yard.has(cell) {
+      result == any village in @villages { village.members.has(at) }
+    }
+  }
+
+  @villages.any(village => village.members.any(member => @households[member].covers(cell)))
 }
 
 // Returns whose hut stands here, whether or not it's in a ring.

@@ -26,7 +26,7 @@ pub fn about_last_move(current: Game, player: Player) -> Text? {
 
 // Returns the household that this cell's hut or yard belongs to.
 pub fn household_at(board: Board, cell: Cell) -> read Household? {
-  board.households.first_where(household => household.huts().has(cell) or household.yard.has(cell))
+  board.households.first_where(household => household.covers(cell))
 }
 
 pub fn about_cell(current: Game, cell: Cell) -> Text {
@@ -37,7 +37,8 @@ pub fn about_cell(current: Game, cell: Cell) -> Text {
     :green(owner) => "{possessive(owner)} village green."
     :fence(owner) | :yard(owner) => {
       household = household_at(board, cell) else panic("a fence or a yard has a household")
-      "{possessive(owner)} household. {about_household(household)}."
+      membership = if board.has_village_member(cell) { "In a village." } else { "In no village." }
+      "{possessive(owner)} household. {about_household(household)}.\n{membership}"
     }
   }
 }

@@ -15,6 +15,7 @@ pub const village_style = Style { color: :magenta, bold: true }
 pub const outnumbered_style = Style { color: :red, dim: true }
 
 pub const yard_mark = "\""
+pub const member_mark = "="  // the yard of a household that's in a village
 pub const green_mark = "*"
 pub const lane_mark = ":"
 pub const outnumbered_mark = "×"
@@ -54,11 +55,16 @@ fn put(edit frame: Frame, cell: Cell, text: Str, style: Style, dx: Int = 0, dy: 
   frame.put(column, 1 + 2 * grid.row_of(cell) + dy, text, style)
 }
 
+fn yard_look(board: Board, cell: Cell) -> (Str, Style) {
+  if board.has_village_member(cell) { return (member_mark, village_style) }
+  (yard_mark, household_style)
+}
+
 fn ground_look(board: Board, cell: Cell) -> (Str, Style) {
   match board.ground[cell] {
     :hut(owner) | :fence(owner) =>
       (hut_mark(owner), Style { color: player_color(owner), bold: true })
-    :yard(_) => (yard_mark, household_style)
+    :yard(_) => yard_look(board, cell)
     :green(_) => (green_mark, village_style)
     :open if game.is_outnumbered(board, :you, cell) => (outnumbered_mark, outnumbered_style)
     :open if game.is_outnumbered(board, :rival, cell) =>
@@ -74,7 +80,7 @@ pub fn draw_board(edit frame: Frame, board: Board) {
   }
 
   draw_lanes(edit frame, board)
-  for household in board.households { draw_household(edit frame, household) }
+  for household in board.households { draw_household(edit frame, board, household) }
   for village in board.villages { draw_village(edit frame, village) }
 }
 
@@ -95,16 +101,25 @@ fn draw_lanes(edit frame: Frame, board: Board) {
 // Highlights what a household is a neighbor of.
 pub fn draw_reach(edit frame: Frame, board: Board, household: Household) {
   for cell in grid.all_cells {
-    if household.reaches(cell) and not household.huts().has(cell) and not household.yard.has(cell) {
+    if household.reaches(cell) and not household.covers(cell) {
       (mark, style) = ground_look(board, cell)
       put(edit frame, cell, mark, Style { ..style, reverse: true })
     }
   }
 }
 
-pub fn draw_household(edit frame: Frame, household: Household, is_offer: Bool = false) {
+pub fn draw_household(
+  edit frame: Frame,
+  board: Board,
+  household: Household,
+  is_offer: Bool = false,
+) {
+  for cell in household.yard {
+    (mark, yard_style) = yard_look(board, cell)
+    put(edit frame, cell, mark, Style { ..yard_style, reverse: is_offer })
+  }
+
   style = Style { ..household_style, reverse: is_offer }
-  for cell in household.yard { put(edit frame, cell, yard_mark, style) }
   for hut in household.huts() {
     for direction in Direction.all {
       if grid.step(hut, direction) is some(next) and household.huts().has(next) {
@@ -117,7 +132,7 @@ pub fn draw_household(edit frame: Frame, household: Household, is_offer: Bool = 
 // Its households are highlighted too, since one that stays loose may stand inside the outline.
 pub fn draw_village_offer(edit frame: Frame, board: Board, village: Village) {
   for member in village.members {
-    draw_household(edit frame, board.households[member], is_offer: true)
+    draw_household(edit frame, board, board.households[member], is_offer: true)
   }
 
   draw_village(edit frame, village, is_offer: true)

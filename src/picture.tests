@@ -17,13 +17,13 @@ test "a village is outlined around its households" {
     `     / \ / \     / \ / \`,
     `  • │ ●───● │ • │ ●───● │ •`,
     `   / /     \ \ / /     \ \`,
-    `  │ ●   "   ●   ●   "   ● │ •`,
+    `  │ ●   =   ●   ●   =   ● │ •`,
     `   \ \     /     \     / /`,
     `  • │ ●───●   *   ●───● │ •`,
     `     \ / \         / \ /`,
     `    •   • │ ●───● │ •   •   ·`,
     `         / /     \ \`,
-    `  •   • │ ●   "   ● │ •   ▲`,
+    `  •   • │ ●   =   ● │ •   ▲`,
     `         \ \     / /`,
     `    •   • │ ●───● │ •   ·   ×`,
     `           \ / \ /`,

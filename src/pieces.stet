@@ -44,6 +44,8 @@ pub fn Household.around(owner: Player, huts: [Cell], is_open: fn(Cell) -> Bool) 
 
 pub fn Household.huts(self) -> [Cell] { @fence.wall }
 
+pub fn Household.covers(self, cell: Cell) -> Bool { @huts().has(cell) or @yard.has(cell) }
+
 // How many steps from its fence a household of this many huts counts as a neighbor.
 table reach_of(hut_count: Size) -> Int {
   0..=7  => 2

@@ -152,7 +152,7 @@ fn draw_plain(edit frame: Frame, state: App) {
 
   match state.game.phase {
     :choosing_household(offers) if state.is_choosing() =>
-      picture.draw_household(edit frame, offers[state.offer], is_offer: true)
+      picture.draw_household(edit frame, state.game.board, offers[state.offer], is_offer: true)
     :choosing_village(offers) if state.is_choosing() =>
       picture.draw_village_offer(edit frame, state.game.board, offers[state.offer])
     else =>
