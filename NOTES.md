@@ -36,6 +36,7 @@ None.
 - A household inside a village's outline needn't be in that village, and can then join another. An
   offer highlights the households that would join, and their yards change only once it has fused.
 - With the cursor on either player's fence or yard, the panel says "In a village." or "In no village."
+- With the cursor on a green, that village's outline, green and members are highlighted, as on offer.
 - Rings of the same households are offered separately only if their greens differ.
 - A household in a village keeps its reach. The village adds none of its own.
 - There's no passing. A player who can't build is skipped, and leftover huts score nothing.

@@ -2,7 +2,7 @@
 import ./board { Board }
 import ./game { Game }
 import ./grid { Cell }
-import ./pieces { Household, Player }
+import ./pieces { Household, Player, Village }
 import ./rings
 import ./score
 
@@ -27,6 +27,11 @@ pub fn about_last_move(current: Game, player: Player) -> Text? {
 // Returns the household that this cell's hut or yard belongs to.
 pub fn household_at(board: Board, cell: Cell) -> read Household? {
   board.households.first_where(household => household.covers(cell))
+}
+
+// Returns the village whose green this cell is.
+pub fn village_at(board: Board, cell: Cell) -> read Village? {
+  board.villages.first_where(village => village.green.has(cell))
 }
 
 pub fn about_cell(current: Game, cell: Cell) -> Text {

@@ -112,14 +112,14 @@ pub fn draw_household(
   edit frame: Frame,
   board: Board,
   household: Household,
-  is_offer: Bool = false,
+  is_highlighted: Bool = false,
 ) {
   for cell in household.yard {
     (mark, yard_style) = yard_look(board, cell)
-    put(edit frame, cell, mark, Style { ..yard_style, reverse: is_offer })
+    put(edit frame, cell, mark, Style { ..yard_style, reverse: is_highlighted })
   }
 
-  style = Style { ..household_style, reverse: is_offer }
+  style = Style { ..household_style, reverse: is_highlighted }
   for hut in household.huts() {
     for direction in Direction.all {
       if grid.step(hut, direction) is some(next) and household.huts().has(next) {
@@ -130,16 +130,16 @@ pub fn draw_household(
 }
 
 // Its households are highlighted too, since one that stays loose may stand inside the outline.
-pub fn draw_village_offer(edit frame: Frame, board: Board, village: Village) {
+pub fn highlight_village(edit frame: Frame, board: Board, village: Village) {
   for member in village.members {
-    draw_household(edit frame, board, board.households[member], is_offer: true)
+    draw_household(edit frame, board, board.households[member], is_highlighted: true)
   }
 
-  draw_village(edit frame, village, is_offer: true)
+  draw_village(edit frame, village, is_highlighted: true)
 }
 
-fn draw_village(edit frame: Frame, village: Village, is_offer: Bool = false) {
-  style = Style { ..village_style, reverse: is_offer }
+fn draw_village(edit frame: Frame, village: Village, is_highlighted: Bool = false) {
+  style = Style { ..village_style, reverse: is_highlighted }
   for cell in village.green { put(edit frame, cell, green_mark, style) }
   for cell in village.boundary.wall {
     for direction in Direction.all {

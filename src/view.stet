@@ -140,10 +140,14 @@ fn key_help(state: App) -> Text {
 }
 
 fn draw_plain(edit frame: Frame, state: App) {
-  picture.draw_board(edit frame, state.game.board)
-  if not state.is_choosing()
-      and hints.household_at(state.game.board, state.cursor) is some(household) {
-    picture.draw_reach(edit frame, state.game.board, household)
+  board = state.game.board
+  picture.draw_board(edit frame, board)
+  if not state.is_choosing() {
+    if hints.household_at(board, state.cursor) is some(household) {
+      picture.draw_reach(edit frame, board, household)
+    } else if hints.village_at(board, state.cursor) is some(village) {
+      picture.highlight_village(edit frame, board, village)
+    }
   }
 
   if state.game.side(:rival).last_move is some(move) {
@@ -152,9 +156,9 @@ fn draw_plain(edit frame: Frame, state: App) {
 
   match state.game.phase {
     :choosing_household(offers) if state.is_choosing() =>
-      picture.draw_household(edit frame, state.game.board, offers[state.offer], is_offer: true)
+      picture.draw_household(edit frame, board, offers[state.offer], is_highlighted: true)
     :choosing_village(offers) if state.is_choosing() =>
-      picture.draw_village_offer(edit frame, state.game.board, offers[state.offer])
+      picture.highlight_village(edit frame, board, offers[state.offer])
     else =>
       picture.draw_brackets(edit frame, state.cursor, "[", "]", Style { bold: true, reverse: true })
   }

@@ -297,6 +297,20 @@ test "a loose household inside a village's outline doesn't look like a member" {
   }
 }
 
+test "the cursor on a green highlights its village as it was on offer" {
+  var seat = seat_with_five_offers()
+  _ = seat.press("jj")
+  on_offer = seat.highlights().map(lit => (lit.column, lit.line))
+  _ = seat.press("\r")
+  seat.go_to(at(15, 3))
+
+  expect seat.highlighted("*") == [at(13, 3), at(15, 3), at(16, 4)]
+  expect seat.highlighted_fences() == four_households[6..].sorted()
+  expect seat.highlighted("=").size == 10 and seat.highlighted("\"").is_empty()
+  without_cursor = seat.highlights().filter(lit => lit.char is not '[' | ']')
+  expect without_cursor.map(lit => (lit.column, lit.line)) == on_offer
+}
+
 // Returns the huts of several households of any size, one household after another.
 fn huts_of_households(edit rng: Rng) -> List<Cell> {
   var huts = List<Cell>(), used = List<Cell>()
@@ -395,6 +409,25 @@ test "a household is shown as in a village just when it's a member of one" {
   }
 
   expect kinds.size == 4
+}
+
+test "the cursor on either player's green highlights just that village's members and green" {
+  set_time_limit(120s)
+  var rng = random.new(1), owners = Set<Player>()
+  for _ in 0..8 {
+    var seat = Seat(played_out(edit rng))
+    board = copy seat.state.game.board
+    for village in board.villages {
+      seat.go_to(village.green[rng.below(village.green.size)])
+      members = village.members.map(member => board.households[member])
+      expect seat.highlighted_fences() == members.flat_map(piece => copy piece.huts()).sorted()
+      expect seat.highlighted("=") == members.flat_map(piece => piece.yard).sorted()
+      expect seat.highlighted("*") == village.green and seat.highlighted("\"").is_empty()
+      if board.villages.size > 1 { owners.add(village.owner) }
+    }
+  }
+
+  expect owners.size == 2
 }
 
 // Returns a finished game, in which the players' only rings are around these yards.
