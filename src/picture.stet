@@ -13,6 +13,7 @@ pub const height = 2 * grid.row_count + 1
 pub const household_style = Style { color: :yellow }
 pub const village_style = Style { color: :magenta, bold: true }
 pub const outnumbered_style = Style { color: :red, dim: true }
+pub const held_style = Style { color: player_color(:you), dim: true }
 
 pub const yard_mark = "\""
 pub const member_mark = "="  // the yard of a household that's in a village
@@ -67,8 +68,7 @@ fn ground_look(board: Board, cell: Cell) -> (Str, Style) {
     :yard(_) => yard_look(board, cell)
     :green(_) => (green_mark, village_style)
     :open if game.is_outnumbered(board, :you, cell) => (outnumbered_mark, outnumbered_style)
-    :open if game.is_outnumbered(board, :rival, cell) =>
-      (held_mark, Style { color: player_color(:you), dim: true })
+    :open if game.is_outnumbered(board, :rival, cell) => (held_mark, held_style)
     :open => ("·", Style {})
   }
 }

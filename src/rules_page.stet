@@ -26,7 +26,8 @@ pub fn show() {
   section("Villages.", village_style, """
     Neighboring households of yours are joined by lanes. Close a ring of three or more around empty
     ground, and they fuse into a village. It adds {score.village_factor} times its households' points,
-    and {score.village_factor} for each cell of its green ({picture.green_mark}).
+    and {score.village_factor} for each cell of its green ({picture.green_mark}). The yard of a household in a
+    village is drawn as {picture.member_mark}, and a loose one keeps {picture.yard_mark}.
     """)
   ui.text(
     """

@@ -177,7 +177,9 @@ fn side_panel(state: App) {
   if state.is_choosing() { return offer_list(state) }
 
   ui.text(status(state), style: bold)
-  ui.column(height: :fill, gap: 1, () => {
+
+  // At their longest, these leave no room for gaps between them.
+  ui.column(height: :fill, () => {
     for player in Player.all {
       if hints.about_last_move(state.game, player) is some(news) {
         ui.text(news, style: player_style(player))
@@ -202,7 +204,10 @@ fn legend() {
     style: picture.household_style,
   )
   ui.label("│ village   {picture.green_mark} green", style: picture.village_style)
+  ui.label("{picture.member_mark} yard in a village", style: picture.village_style)
   ui.label("{picture.outnumbered_mark} you're outnumbered", style: picture.outnumbered_style)
+  ui.label("{picture.held_mark} the rival is outnumbered", style: picture.held_style)
+  ui.label("({picture.hut_mark(:rival)}) the rival's last hut", style: player_style(:rival))
 }
 
 fn standing(state: App, player: Player) {

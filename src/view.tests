@@ -130,7 +130,7 @@ test "you build, and the rival replies after a moment" {
   expect seat.state.game.side(:rival).huts_left == 40
 
   seat.wait_for_rival()
-  expect seat.press("hh").contains("(▲)") and seat.press("").contains("Your turn")
+  expect seat.press("hh").contains("Your turn") and seat.plain().text().contains("(▲)")
 }
 
 test "a refusal is explained, and costs no turn" {
@@ -469,6 +469,7 @@ test "the rules fit on the screen, and a digit picks the rival" {
   var seat = Seat { state: App.new(Game.new(:you), 1), session: ui.Session.new((80, 24)) }
   screen = seat.press("")
   expect screen.contains("you choose one") and screen.contains("3: ruthless")
+  expect screen.words().list().join(" ").contains("a household in a village is drawn as =")
   expect seat.press("3").contains("Rival (ruthless)")
 }
 
@@ -685,6 +686,36 @@ test "the panel says what a village scored, and whose green it is" {
   screen = seat.press("")
   expect screen.contains("You closed a village!") and screen.contains("+73.")
   expect screen.contains("Your village green")
+}
+
+test "nothing in the panel is cut off, even when both last moves closed rings" {
+  set_time_limit(120s)
+  (count, news) = each((1, "closed a household: +7."), (3, "closed a village! +73."))
+  yours = [at(3, 1), at(9, 1), at(6, 4)][..count].flat_map(yard => huts_around([yard]))
+  theirs = [at(21, 9), at(15, 9), at(18, 6)][..count].flat_map(yard => huts_around([yard]))
+  var current = Game.new(:you)
+  for move, cell in yours {
+    current.build(cell)
+    current.build(theirs[move])
+  }
+
+  var seat = Seat(current)
+  for cell in grid.all_cells {
+    seat.go_to(cell)
+    if not game.may_build(current.board, :you, cell) { _ = seat.press("\r") }
+    panel = seat.panel().join(" ")
+    expect panel.contains(status(seat.state)) and not panel.contains("…")
+    expect panel.contains("You {news}") and panel.contains("The rival {news}")
+    expect panel.contains(hints.about_cell(current, cell).replace("\n", " "))
+    expect seat.panel().last_items(6) == [
+      "─ household \" yard : lane",
+      "│ village   * green",
+      "= yard in a village",
+      "× you're outnumbered",
+      "• the rival is outnumbered",
+      "(▲) the rival's last hut",
+    ]
+  }
 }
 
 test "a lane shows between households that are neighbors" {

@@ -8,8 +8,8 @@ import tasks
 import extra/tui
 
 // Plays the program's output on `screen`, which is a terminal emulator, until that shows `text`.
-fn wait_for(terminal: net.Conn, edit screen: tui.Pane, text: Str) {
-  while not screen.frame(0).text().contains(text) {
+fn wait_for(terminal: net.Conn, edit screen: tui.Pane, text: Str, times: Int = 1) {
+  while screen.frame(0).text().count(text) < times {
     output = tasks.limit_waits(10s, () => terminal.next()) catch _ { none }
     _ = screen.push(output else panic("it didn't show {text}, but {screen.frame(0).text()}"))
   }
@@ -32,7 +32,7 @@ fn main() {
   terminal.add("2".bytes)
   wait_for(terminal, edit screen, "Your turn")
   terminal.add(" hhhhhhkkkkk".bytes)
-  wait_for(terminal, edit screen, "(▲)")
+  wait_for(terminal, edit screen, "(▲)", times: 2)  // One is in the legend.
   terminal.add("qy".bytes)
 
   // Read to the end, since it can't end while the terminal's buffer is full.
