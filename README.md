@@ -48,6 +48,8 @@ Rings:
   its pieces are still loose and its ground is still open, and it's the one that fuses.
 - The rings that a move closes are ranked by most points, and then by fewest pieces. That the screen
   lists them in that order is only tested.
+- A fence or a yard counts as in a village just when its household is a member of one. Showing that
+  on the plain and in the panel is only tested.
 
 Moves and scores:
 - A hut is accepted just where the rules above allow it. It takes one from its builder's supply, and
@@ -58,8 +60,8 @@ Moves and scores:
   can build, which comes after a limited number of decisions.
 - The rival's moves are never refused. Offered several villages, it takes the one that scores most.
 - Confirming builds at the cursor or fuses the selected offer, and never makes the rival's move.
-- A new game replaces an unfinished one only while you're being asked about it, and is against the
-  rival that you were asked about. That it takes a y, and that q asks too, is only tested.
+- A new game replaces an unfinished one only while you're being asked about it. That it takes a y,
+  that q asks too, and that a game counts as unfinished from its first hut are only tested.
 - Nobody moves while the rules or a question are up. Going there and back leaves the game, the cursor,
   the selected offer and who goes first next time as they were.
 
@@ -74,7 +76,11 @@ They take the grid's steps and distances as given, and stop short of the screen 
 - Whole random games check that no ring of huts or of households is left standing, and that each
   player's huts add up to 40.
 - In random positions, the plain highlights just the fences, yards and green that an offer would fuse.
+- After random games, just the members of villages are marked as members, and the cursor on a green
+  highlights just its own village.
+- Under random keys, waits and resizes, an unfinished game is lost just when you answer y, and nothing
+  changes behind a question.
 - A whole game against each rival is played by its keys, and compared with one that has no screen.
 - The grid's distances are compared with walks between every two cells.
-- Examples cover how well the rival plays, who goes first, the keys and the question before quitting.
-  They also cover the screen, including that the right winner is named.
+- Examples cover how well the rival plays, who goes first, the keys, both questions and Ctrl-C.
+  They also cover the screen, including that the right winner is named and that the panel fits.
