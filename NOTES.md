@@ -14,6 +14,10 @@ None.
 7. No key but Ctrl-C loses an unfinished game unless I answer y, and the game doesn't change while a
    question is up.
 8. A household is shown as in a village just when it's a member of one.
+9. A plan keeps its promise: if the other player stands still, building on any `○` each time closes
+   that ring, and choosing it and its best village scores just the points shown.
+10. Every plan is listed, once.
+11. Listing or following plans never changes the game.
 
 ## Other rules that a player would notice
 - The plain has 11 rows, of 13 and 12 cells in turn. Its edge is no part of any ring.
@@ -25,7 +29,7 @@ None.
 - A ring that's closed has to fuse. If a move closes just one, nothing is asked.
 - The list of offers is never cut. It's ranked by the points shown, most first, and then by fewest
   pieces. Villages that are still tied go by smallest green, and any other tie stays in the order that
-  the search found it. The first offer is selected at the start.
+  the search found it. The first offer is selected at the start, unless you follow another's plan.
 - If the household that you choose closes several villages, you then choose among those.
 - Huts of either player may stand inside a ring. They stay loose, and aren't part of its yard or green.
 - Another ring's yard or green doesn't count as empty ground.
@@ -47,4 +51,24 @@ None.
 - A question takes only y, n and Esc. After n or Esc you're on the plain, with the rival, the cursor,
   the selected offer and who goes first next time as they were.
 - The rival waits while a question is up, the rules are shown or the window is too small.
+- A lane has its owner's color, and yours where both players' lanes run.
+- Where one hut of yours could close a village, the cell's note gives the most that the move can
+  score, over every household that it closes.
+- The list of plans is never cut, and has ten to a page. Villages come first, then fewest missing huts,
+  then most points, and any other tie stays in the order that the search found it.
+- The list opens on your first plan, and Tab selects the other player's first, even from an empty list.
+  The plain highlights the selected ring, its yard and the village that would be offered first.
+- The cursor and the marks of the plan that you follow are hidden while plans or offers are listed.
+  ?, n and q close the list of plans, and then act as usual.
+- Following a plan replaces any other, and puts the cursor on its first `○`, reading from the top
+  left. If your hut closes that ring and others, it's the offer that starts selected.
+- Following ends quietly when that ring fuses, at Esc on the plain with nothing listed (in either
+  player's turn), or at a new game. It outlasts the rules page and a question that you decline.
+- A plan is judged again once a move is complete, with its rings chosen. One that loses its village
+  goes on if it lacks at most four huts. If it's no longer a plan, following ends, and "Your plan is
+  spoiled." stands in for "Your turn." until you build or follow a plan. Esc or a refused hut doesn't
+  clear that.
+- Enter on the rival's plan puts the cursor on the first of its missing huts where you may build,
+  whether `○` or `◌`. If there's none, the list stays, and says so until the next arrow or Tab. Either
+  way you keep your own plan.
 - Nothing is saved.
