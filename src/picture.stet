@@ -33,6 +33,8 @@ pub table player_color(player: Player) -> Color {
   :rival => :red
 }
 
+pub fn lane_style(owner: Player) -> Style { Style { color: player_color(owner) } }
+
 const rising_line = "\u{2571}"
 const falling_line = "\u{2572}"
 
@@ -79,19 +81,20 @@ pub fn draw_board(edit frame: Frame, board: Board) {
     put(edit frame, cell, mark, style)
   }
 
-  draw_lanes(edit frame, board)
+  draw_lanes(edit frame, board, :rival)
+  draw_lanes(edit frame, board, :you)  // Yours show where both run.
   for household in board.households { draw_household(edit frame, board, household) }
   for village in board.villages { draw_village(edit frame, village) }
 }
 
 // Flanks the cells between neighboring households that could still join a village.
-fn draw_lanes(edit frame: Frame, board: Board) {
+fn draw_lanes(edit frame: Frame, board: Board, owner: Player) {
   for at, household in board.households {
-    if not board.has_loose_household(household.owner, at) { continue }
+    if not board.has_loose_household(owner, at) { continue }
     for earlier, other in board.households[..at] {
-      if board.has_loose_household(household.owner, earlier) and household.is_neighbor_of(other) {
+      if board.has_loose_household(owner, earlier) and household.is_neighbor_of(other) {
         for cell in household.lane_to(other) {
-          draw_brackets(edit frame, cell, lane_mark, lane_mark, household_style)
+          draw_brackets(edit frame, cell, lane_mark, lane_mark, lane_style(owner))
         }
       }
     }

@@ -35,3 +35,28 @@ test "each level has its own color" {
   expect runs.filter(run => run.text.contains("─")).all(run => run.style.color == :yellow)
   expect runs.filter(run => run.text.contains("│")).all(run => run.style.color == :magenta)
 }
+
+// Returns the color of the lane's mark beside this cell, if there is one.
+fn lane_color(board: Board, cell: Cell) -> Color? {
+  var frame = Frame.new((width, height))
+  draw_board(edit frame, board)
+  line = frame.runs()[1 + 2 * grid.row_of(cell)]
+    .flat_map(run => run.text.char_list().map(char => (char, run.style.color)))
+  (char, color) = line[1 + 2 * grid.x_of(cell)]
+  if "{char}" == lane_mark { color } else { none }
+}
+
+test "a lane has its owner's color, and yours where both run" {
+  across = each(Player.all)
+  var board = Board.new()
+  for yard in [[at(5, 5), at(7, 5)], [at(17, 5), at(19, 5)]] {
+    add_household(edit board, across, yard)
+  }
+
+  expect lane_color(board, at(11, 5)) == player_color(across)
+
+  add_household(edit board, across.other(), [at(12, 2), at(11, 1), at(13, 1), at(15, 1), at(17, 1)])
+  add_household(edit board, across.other(), [at(12, 8)])
+  expect lane_color(board, at(12, 4)) == player_color(across.other())
+  expect lane_color(board, at(11, 5)) == :cyan
+}

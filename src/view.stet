@@ -1,6 +1,6 @@
 // The screen and its keys: the plain, a side panel with the scores, and a line of help.
 import extra/term_ui as ui
-import extra/tui { Frame, Style }
+import extra/tui { Frame, Run, Style }
 import ./app { App, Arrow }
 import ./game { Refusal }
 import ./hints
@@ -199,10 +199,10 @@ fn status(state: App) -> Str {
 }
 
 fn legend() {
-  ui.label(
-    "─ household {picture.yard_mark} yard {picture.lane_mark} lane",
-    style: picture.household_style,
-  )
+  ui.styled_text([
+    Run { text: "─ household {picture.yard_mark} yard ", style: picture.household_style },
+    Run { text: "{picture.lane_mark} lane", style: picture.lane_style(:you) },
+  ])
   ui.label("│ village   {picture.green_mark} green", style: picture.village_style)
   ui.label("{picture.member_mark} yard in a village", style: picture.village_style)
   ui.label("{picture.outnumbered_mark} you're outnumbered", style: picture.outnumbered_style)
