@@ -156,6 +156,33 @@ pub fn Board.with_household(self, household: Household) -> Board {
   after
 }
 
+// The household could fuse once the huts that it lacks were built.
+pub spec fn Board.has_room_for(self, household: Household) -> Bool {
+  household.huts().all(cell => @is_open(cell) or @has_loose_hut(household.owner, cell))
+    and household.yard.all(cell => @is_open(cell))
+}
+
+// Returns the board as it would be if the huts that this household lacks were built, and it fused.
+pub fn Board.with_finished(self, household: Household) -> Board {
+  proved require @has_room_for(household)
+  claim result.households == @households + [household] and result.villages == @villages
+
+  var after = copy self
+  for at, cell in household.huts() {
+    // The prover can find these by itself, but only by a long search.
+    invariant after.households == @households and after.villages == @villages
+    invariant every other: Cell {
+      after.ground[other]
+        == if household.huts()[..at].has(other) { :hut(household.owner) } else { @ground[other] }
+    }
+
+    if after.is_open(cell) { after.build_hut(household.owner, cell) }
+  }
+
+  after.fuse_household(household)
+  after
+}
+
 pub fn Board.fuse_village(edit self, village: Village) {
   proved require @can_fuse_village(village)
   claim every cell: Cell { @hut_owner(cell) == (old self).hut_owner(cell) }

@@ -2,6 +2,7 @@
 import ./board { Board }
 import ./game { Game }
 import ./grid { Cell }
+import ./outcome
 import ./pieces { Household, Player, Village }
 import ./rings
 import ./score
@@ -54,7 +55,15 @@ fn about_open_ground(current: Game, cell: Cell) -> Text {
   theirs = game.neighbor_count(board, :rival, cell)
   counts = "Neighbors here: {yours} yours, {theirs} the rival's."
   if current.phase is :over or not game.may_build(board, :you, cell) { return counts }
-  match rings.households_closed_by(board, :you, cell) {
+
+  households = rings.households_closed_by(board, :you, cell)
+  outcomes = households.map(household => outcome.of(board, household))
+  if outcomes.any(closed => closed.village is not none) {
+    most = outcomes.map(closed => closed.points).max() else panic("a village has a household")
+    return "A hut here closes a village: up to +{most}."
+  }
+
+  match households {
     [] => counts
     [household] => "A hut here closes a ring. {about_household(household)}."
     several => "A hut here closes {several.size} rings, and you choose one."

@@ -61,11 +61,7 @@ const plans: List<Household> =
 // Returns the points for a household, and for the village that it would close or lead toward.
 // `spare_huts` is how many its owner would have left.
 fn worth(board: Board, household: Household, spare_huts: Int, skill: Skill) -> F64 {
-  proved require every cell in household.huts() {
-    board.is_open(cell) or board.has_loose_hut(household.owner, cell)
-  }
-
-  proved require every cell in household.yard { board.is_open(cell) }
+  proved require board.has_room_for(household)
 
   points = F64(score.of_household(household))
   var partners = List<Int>()
@@ -78,23 +74,7 @@ fn worth(board: Board, household: Household, spare_huts: Int, skill: Skill) -> F
   var bonus = 0.0
   if spare_huts >= 6 and partners.max() is some(partner) { bonus = points + F64(partner) }
   if partners.size >= 2 {
-    var after = copy board
-    for at, cell in household.huts() {
-      // The prover can find these by itself, but only by a long search.
-      invariant after.households == board.households and after.villages == board.villages
-      invariant every other: Cell {
-        after.ground[other]
-          == if household.huts()[..at].has(other) {
-            :hut(household.owner)
-          } else {
-            board.ground[other]
-          }
-      }
-
-      if after.is_open(cell) { after.build_hut(household.owner, cell) }
-    }
-
-    after.fuse_household(household)
+    after = board.with_finished(household)
     for village in rings.villages_closed_by_newest(after) {
       bonus = max(bonus, F64(score.of_village(after, village)))
     }

@@ -678,6 +678,28 @@ test "the panel says what a hut would close, and then what it closed" {
   expect screen.contains("You closed a household") and screen.contains("Your household")
 }
 
+test "the panel says the most that a hut can score, where it closes a village" {
+  // The hut closes three households, and this tries every choice that follows.
+  others = [at(12, 4), at(9, 7), at(11, 1)].flat_map(yard => huts_around([yard]))
+  var seat = Seat(after_building(others + marked(two_yards, 'o')))
+  seat.go_to(at(2, 2))
+
+  var waiting: List<Game> = [seat.state.game], gains = List<Int>()
+  waiting[0].build(at(2, 2))
+  while waiting.pop() is some(current) {
+    if current.offer_count() == 0 { gains.push(score.total(current.board, :you) - 21) }
+    for offer in 0..current.offer_count() {
+      var chosen = current
+      chosen.choose(offer)
+      waiting.push(chosen)
+    }
+  }
+
+  most = gains.max() else panic("the move never ended")
+  expect Set.of(gains).size > 3
+  expect seat.panel().join(" ").contains("A hut here closes a village: up to +{most}.")
+}
+
 test "the panel says what a village scored, and whose green it is" {
   huts = huts_around([at(3, 1), at(9, 1), at(6, 4)])
   var seat = Seat(after_building(huts[1..]))
