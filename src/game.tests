@@ -2,6 +2,7 @@ import random
 import ./app { App }
 import ./helpers { add_household, at, board_of, huts_around, marked }
 import ./hints
+import ./plans { Plan }
 import ./village_model
 
 fn your_turn_on(board: Board) -> Game { Game { board, turn: :you } }
@@ -189,6 +190,11 @@ test "a hut that closes thousands of rings offers each of them once" {
   expect Set.of(offers.map(offer => offer.huts().sorted())).size == offers.size
 }
 
+const favorite_spots = [
+  [at(3, 1), at(9, 1), at(6, 4), at(12, 4), at(3, 7)],
+  [at(21, 9), at(15, 9), at(18, 6), at(21, 3), at(9, 9)],
+]
+
 // Plays at random, but mostly around a few spots, since scattered huts would close nothing.
 fn play_loosely(edit game: Game, edit rng: random.Rng, spots: [Cell]) {
   if game.offer_count() > 0 { return game.choose(rng.below(game.offer_count())) }
@@ -210,16 +216,12 @@ fn has_overlooked_village(board: Board, player: Player) -> Bool {
 
 test "in whole games, no ring is overlooked, no hut is lost, and no score falls" {
   set_time_limit(120s)
-  spots = [
-    [at(3, 1), at(9, 1), at(6, 4), at(12, 4), at(3, 7)],
-    [at(21, 9), at(15, 9), at(18, 6), at(21, 3), at(9, 9)],
-  ]
   var rng = random.new(2), village_count = 0
   for _ in 0..40 {
     var game = Game.new(:you)
     while game.phase is not :over {
       before = copy game
-      play_loosely(edit game, edit rng, spots[Int(game.turn)])
+      play_loosely(edit game, edit rng, favorite_spots[Int(game.turn)])
       for player in Player.all {
         huts = grid.all_cells.filter(cell => game.board.hut_owner(cell) == player)
         expect huts.size + game.side(player).huts_left == 40
@@ -234,4 +236,55 @@ test "in whole games, no ring is overlooked, no hut is lost, and no score falls"
   }
 
   expect village_count >= 10
+}
+
+// Builds on any hut that can come first, each time, while the other player stands still. Then it
+// chooses the plan's ring and the first village, and returns the points that this scored.
+fn carry_out(plan: Plan, board: Board, huts_left: Size, edit rng: random.Rng) -> Int {
+  owner = plan.household.owner
+  ring = plan.household.huts().sorted()
+  var sides = [Side { huts_left: 0 }, Side { huts_left: 0 }]
+  sides[Int(owner)].huts_left = huts_left
+  var game = Game { board, turn: owner, sides }
+  for _ in plan.missing {
+    expect game.board.households == board.households
+    [listed] = plans.all(game.board, owner, game.side(owner).huts_left)
+        .filter(other => other.household.huts().sorted() == ring)
+      else panic("it isn't listed once")
+    game.build(listed.ready[rng.below(listed.ready.size)])
+  }
+
+  if game.phase is :choosing_household(offers) {
+    game.choose(offers.find_where(offer => offer.huts().sorted() == ring) else panic("not offered"))
+  }
+
+  if game.phase is :choosing_village(_) { game.choose(0) }
+  expect game.board.households[board.households.size..].map(fused => fused.huts().sorted())
+    == [ring]
+  expect game.board.villages.get(board.villages.size)?.green == plan.outcome.village?.green
+  expect game.board.villages.get(board.villages.size)?.members == plan.outcome.village?.members
+  score.total(game.board, owner) - score.total(board, owner)
+}
+
+test "in whole games, either player's plans close their rings and score just their points" {
+  set_time_limit(120s)
+  var rng = random.new(3), tried = List<Plan>()
+  for _ in 0..12 {
+    var game = Game.new(:you)
+    while game.phase is not :over {
+      play_loosely(edit game, edit rng, favorite_spots[Int(game.turn)])
+      if game.phase is not :building { continue }
+
+      owner = Player.all[rng.below(2)]
+      huts_left = game.side(owner).huts_left
+      listed = plans.all(game.board, owner, huts_left)
+      plan = rng.choice(listed) else continue
+      expect carry_out(plan, game.board, huts_left, edit rng) == plan.outcome.points
+      tried.push(plan)
+    }
+  }
+
+  expect tried.count(plan => plan.closes_village()) >= 50
+  expect tried.count(plan => plan.ready != plan.missing) >= 50
+  expect Set.of(tried.map(plan => plan.missing.size)).size == 6
 }

@@ -53,3 +53,7 @@ pub fn after_rival_builds(cells: [Cell]) -> Game {
 
   current
 }
+
+// These are on the ring of six around (13, 5).
+pub const three_huts: List<Cell> = [at(11, 5), at(12, 4), at(14, 4)]
+pub const five_huts: List<Cell> = three_huts + [at(15, 5), at(14, 6)]
