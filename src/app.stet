@@ -4,11 +4,18 @@ import random { Rng }
 import ./game { Game, Refusal }
 import ./grid { Cell }
 import ./pieces { Player }
+import ./plans { Plan }
 import ./rival { Skill }
 
 pub type Arrow = left | right | up | down
 
-pub type Page = rules | plain | confirm_quit | confirm_new_game(Skill)
+// One player's plans, as the panel lists them. They're frozen since every key copies the App.
+pub data PlanList { owner: Player, plans: Frozen<List<Plan>>, selected: Size = 0 }
+
+// Returns none if the list is empty.
+pub fn PlanList.selection(self) -> read Plan? { @plans.get(@selected) }
+
+pub type Page = rules | plain | plans(PlanList) | confirm_quit | confirm_new_game(Skill)
 
 pub type App {
   pub readonly page: Page = :rules,
@@ -24,7 +31,7 @@ pub type App {
 
   // An unfinished game is never lost unless a question is up.
   claim every method {
-    if (old self).is_under_way() and (old @page) is :rules | :plain {
+    if (old self).is_under_way() and (old @page) is :rules | :plain | :plans(_) {
       @skill == old @skill and @first_player == old @first_player and every cell: Cell {
         (old @game).board.hut_owner(cell) is none
           or @game.board.hut_owner(cell) == (old @game).board.hut_owner(cell)
@@ -32,7 +39,7 @@ pub type App {
     }
   }
 
-  // Nothing changes behind the rules or a question.
+  // Nothing changes behind the rules, a list of plans or a question.
   claim every method {
     if @page is not :plain { identical(self, App { ..old self, page: @page }) }
   }
@@ -66,6 +73,15 @@ pub fn App.is_rivals_turn(self) -> Bool { @game.turn == :rival and @game.phase i
 
 pub fn App.is_choosing(self) -> Bool { @game.turn == :you and @game.offer_count() > 0 }
 
+pub fn App.is_building(self) -> Bool { @game.turn == :you and @game.phase is :building }
+
+// Does nothing unless it's your turn to build.
+pub fn App.list_plans(edit self, owner: Player) {
+  if not @is_building() { return }
+  found = plans.all(@game.board, owner, @game.side(owner).huts_left)
+  @page = :plans(PlanList { owner, plans: Frozen.of(found) })
+}
+
 // Up and down zigzag, so that the cursor keeps to one column of the staggered rows.
 fn moved(cell: Cell, arrow: Arrow) -> Cell? {
   is_long_row = grid.row_of(cell) % 2 == 0
@@ -78,13 +94,24 @@ fn moved(cell: Cell, arrow: Arrow) -> Cell? {
   })
 }
 
+// Returns the item that an arrow selects, in a list that wraps around.
+fn shifted(selected: Size, count: Size, arrow: Arrow) -> Size {
+  shift = if arrow is :left | :up { -1 } else { 1 }
+  (selected + shift).floor_mod(count)
+}
+
+pub fn App.select_plan(edit self, arrow: Arrow) {
+  if edit @page is :plans(list) and not list.plans.is_empty() {
+    list.selected = shifted(list.selected, list.plans.size, arrow)
+  }
+}
+
 pub fn App.press_arrow(edit self, arrow: Arrow) {
   proved require @page is :plain
 
   @refusal = none
   if @is_choosing() {
-    shift = if arrow is :left | :up { -1 } else { 1 }
-    @offer = (@offer + shift).floor_mod(@game.offer_count())
+    @offer = shifted(@offer, @game.offer_count(), arrow)
   } else if moved(@cursor, arrow) is some(cell) {
     @cursor = cell
   }

@@ -288,3 +288,15 @@ test "in whole games, either player's plans close their rings and score just the
   expect tried.count(plan => plan.ready != plan.missing) >= 50
   expect Set.of(tried.map(plan => plan.missing.size)).size == 6
 }
+
+test "each player's plans are limited by the huts that they have left" {
+  owner = each(Player.all)
+  var board = Board.new(), sides = [Side {}, Side {}]
+  for cell in helpers.three_huts { board.build_hut(owner, cell) }
+  sides[Int(owner)].huts_left = 3
+
+  var state = App.new(Game { board, turn: :you, sides }, 1)
+  state.list_plans(owner)
+  :plans(list) = state.page else panic("nothing is listed")
+  expect list.plans.map(plan => hints.about_plan(plan)) == ["3 more: +7"]
+}

@@ -4,6 +4,7 @@ import ./game { Game }
 import ./grid { Cell }
 import ./outcome
 import ./pieces { Household, Player, Village }
+import ./plans { Plan }
 import ./rings
 import ./score
 
@@ -83,6 +84,11 @@ pub fn about_offer(current: Game, offer: Size) -> Text {
     }
     :building | :over => panic("nothing is on offer")
   }
+}
+
+pub fn about_plan(plan: Plan) -> Text {
+  suffix = if plan.closes_village() { " village" } else { "" }
+  "{plan.missing.size} more: +{plan.outcome.points}{suffix}"
 }
 
 // Returns whether fusing this household would go on to close a village.

@@ -6,6 +6,7 @@ import ./board { Board }
 import ./game
 import ./grid { Cell, Direction }
 import ./pieces { Household, Player, Village }
+import ./plans { Plan }
 
 pub const width = 2 * grid.x_count + 3
 pub const height = 2 * grid.row_count + 1
@@ -20,7 +21,9 @@ pub const member_mark = "="  // the yard of a household that's in a village
 pub const green_mark = "*"
 pub const lane_mark = ":"
 pub const outnumbered_mark = "×"
-pub const held_mark = "•"  // where the rival is outnumbered
+pub const held_mark = "•"   // where the rival is outnumbered
+pub const ready_mark = "○"  // a plan's missing hut that can come first
+pub const later_mark = "◌"  // one that has to wait
 
 // The huts differ in shape too, for a terminal with no colors.
 pub table hut_mark(player: Player) -> Str {
@@ -139,6 +142,26 @@ pub fn highlight_village(edit frame: Frame, board: Board, village: Village) {
   }
 
   draw_village(edit frame, village, is_highlighted: true)
+}
+
+// Highlights the ring and its yard, with the village that it would close.
+pub fn highlight_plan(edit frame: Frame, board: Board, plan: Plan) {
+  proved require board.has_room_for(plan.household)
+
+  if plan.outcome.village is some(village) {
+    highlight_village(edit frame, board.with_finished(plan.household), village)
+  } else {
+    draw_household(edit frame, board, plan.household, is_highlighted: true)
+  }
+
+  draw_missing_huts(edit frame, plan)
+}
+
+fn draw_missing_huts(edit frame: Frame, plan: Plan) {
+  style = Style { color: player_color(plan.household.owner), bold: true }
+  for cell in plan.missing {
+    put(edit frame, cell, if plan.ready.has(cell) { ready_mark } else { later_mark }, style)
+  }
 }
 
 fn draw_village(edit frame: Frame, village: Village, is_highlighted: Bool = false) {

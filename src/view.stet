@@ -1,7 +1,7 @@
 // The screen and its keys: the plain, a side panel with the scores, and a line of help.
 import extra/term_ui as ui
 import extra/tui { Frame, Run, Style }
-import ./app { App, Arrow }
+import ./app { App, Arrow, PlanList }
 import ./game { Refusal }
 import ./hints
 import ./picture
@@ -12,7 +12,7 @@ import ./score
 
 const min_columns = 80
 const min_rows = picture.height + 1
-const offers_per_page = 10
+const lines_per_page = 10
 
 // Long enough to see your own move before the reply.
 const rival_delay = 400ms
@@ -39,7 +39,7 @@ pub fn show(edit state: App) {
   match state.page {
     :confirm_quit => question(edit state, "Leave this game unfinished?", "quit")
     :confirm_new_game(_) => question(edit state, "Give up this game and start another?", "new game")
-    :rules | :plain => {}
+    :rules | :plain | :plans(_) => {}
   }
 }
 
@@ -106,18 +106,40 @@ fn play(edit state: App) {
 
   ui.label(key_help(state), style: dim)
 
-  // The plain is drawn behind a question too, but the game waits.
-  if state.page is not :plain { return }
+  match state.page {
+    :plain => take_turns(edit state)
+    :plans(list) => browse_plans(edit state, list.owner)
 
-  for arrow in Arrow.all {
-    (key, letter) = keys_for(arrow)
-    if ui.is_pressed(key) or ui.is_pressed(:char(letter)) { state.press_arrow(arrow) }
+    // The plain is drawn behind a question too, but the game waits.
+    :rules | :confirm_quit | :confirm_new_game(_) => return
   }
 
-  if ui.is_pressed(:enter) or ui.is_pressed(:char(' ')) { state.confirm() }
-  if state.is_rivals_turn() and ui.every("rival", rival_delay) { state.let_rival_act() }
   if ui.is_pressed(:char('?')) or ui.is_pressed(:char('n')) { state.turn_to(:rules) }
   if ui.is_pressed(:char('q')) { ask_to_quit(edit state) }
+}
+
+fn take_turns(edit state: App) {
+  proved require state.page is :plain
+
+  if pressed_arrow() is some(arrow) { state.press_arrow(arrow) }
+  if ui.is_pressed(:enter) or ui.is_pressed(:char(' ')) { state.confirm() }
+  if state.is_rivals_turn() and ui.every("rival", rival_delay) { state.let_rival_act() }
+  if ui.is_pressed(:char('p')) { state.list_plans(:you) }
+}
+
+fn browse_plans(edit state: App, owner: Player) {
+  if pressed_arrow() is some(arrow) { state.select_plan(arrow) }
+  if ui.is_pressed(:tab) { state.list_plans(owner.other()) }
+  if ui.is_pressed(:escape) or ui.is_pressed(:char('p')) { state.turn_to(:plain) }
+}
+
+fn pressed_arrow() -> Arrow? {
+  for arrow in Arrow.all {
+    (key, letter) = keys_for(arrow)
+    if ui.is_pressed(key) or ui.is_pressed(:char(letter)) { return arrow }
+  }
+
+  none
 }
 
 table keys_for(arrow: Arrow) -> (tui.Key, Char) {
@@ -127,13 +149,22 @@ table keys_for(arrow: Arrow) -> (tui.Key, Char) {
   :right => (:right, 'l')
 }
 
+table plan_keys(owner: Player) -> Str {
+  :you   => "tab: rival's plans"
+  :rival => "tab: your plans"
+}
+
 fn key_help(state: App) -> Text {
+  if state.page is :plans(list) {
+    return " arrows: select   {plan_keys(list.owner)}   esc: close   ?: rules"
+  }
+
   actions = if state.is_choosing() {
     "arrows: another ring   enter: fuse it   "
   } else if state.game.phase is :over {
     "arrows: look around   "
   } else {
-    "arrows: move   enter: build   "
+    "arrows: move   enter: build   p: plans   "
   }
 
   " {actions}?: rules   n: new game   q: quit"
@@ -142,7 +173,7 @@ fn key_help(state: App) -> Text {
 fn draw_plain(edit frame: Frame, state: App) {
   board = state.game.board
   picture.draw_board(edit frame, board)
-  if not state.is_choosing() {
+  if not state.is_choosing() and state.page is not :plans(_) {
     if hints.household_at(board, state.cursor) is some(household) {
       picture.draw_reach(edit frame, board, household)
     } else if hints.village_at(board, state.cursor) is some(village) {
@@ -152,6 +183,11 @@ fn draw_plain(edit frame: Frame, state: App) {
 
   if state.game.side(:rival).last_move is some(move) {
     picture.draw_brackets(edit frame, move.cell, "(", ")", player_style(:rival))
+  }
+
+  if state.page is :plans(list) {
+    if list.selection() is some(plan) { picture.highlight_plan(edit frame, board, plan) }
+    return
   }
 
   match state.game.phase {
@@ -175,6 +211,7 @@ fn side_panel(state: App) {
   })
 
   if state.is_choosing() { return offer_list(state) }
+  if state.page is :plans(list) { return plan_list(list) }
 
   ui.text(status(state), style: bold)
 
@@ -237,20 +274,42 @@ fn offer_list(state: App) {
   level = if state.game.phase is :choosing_village(_) { "village" } else { "household" }
   ui.text("Choose a {level}:\n{state.offer + 1} of {count}", style: bold)
 
-  // These are plain labels, because a `ui.list` would keep the up and down arrows for itself.
-  first = state.offer - state.offer % offers_per_page
-  ui.column(() => {
-    for offer in first..min(first + offers_per_page, count) {
-      is_selected = offer == state.offer
-      pointer = if is_selected { ">" } else { " " }
-      ui.label("{pointer} {hints.about_offer(state.game, offer)}", style: Style {
-        reverse: is_selected,
-      })
-    }
-  })
+  paged_list(count, state.offer, offer => hints.about_offer(state.game, offer))
 
   if state.game.phase is :choosing_household(offers)
       and hints.leads_to_village(state.game.board, offers[state.offer]) {
     ui.text("This one closes a village!", style: picture.village_style)
   }
+}
+
+fn plan_list(list: PlanList) {
+  if list.plans.is_empty() { return ui.text(no_plans(list.owner), style: bold) }
+
+  ui.text("{plans_title(list.owner)}: {list.selected + 1} of {list.plans.size}", style: bold)
+  paged_list(list.plans.size, list.selected, at => hints.about_plan(list.plans[at]))
+  ui.column(() => {
+    ui.label("{picture.ready_mark} can come first", style: player_style(list.owner))
+    ui.label("{picture.later_mark} has to wait", style: player_style(list.owner))
+  })
+}
+
+table plans_title(owner: Player) -> Str {
+  :you   => "Your plans"
+  :rival => "Rival's plans"
+}
+
+table no_plans(owner: Player) -> Str {
+  :you   => "You have no plans."
+  :rival => "The rival has no plans."
+}
+
+// These are plain labels, because a `ui.list` would keep the up and down arrows for itself.
+fn paged_list(count: Size, selected: Size, describe: fn(Size) -> Text) {
+  first = selected - selected % lines_per_page
+  ui.column(() => {
+    for at in first..min(first + lines_per_page, count) {
+      pointer = if at == selected { ">" } else { " " }
+      ui.label("{pointer} {describe(at)}", style: Style { reverse: at == selected })
+    }
+  })
 }

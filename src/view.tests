@@ -2,12 +2,13 @@
 import random { Rng }
 import ./game { Game }
 import ./grid { Cell }
-import ./helpers { after_rival_builds, at, huts_around, marked }
+import ./helpers { after_rival_builds, at, five_huts, huts_around, marked, three_huts }
 
 const up = "\x1b[A"
 const down = "\x1b[B"
 const right = "\x1b[C"
 const left = "\x1b[D"
+const escape = "\x1b"
 
 type Seat { state: App, session: ui.Session }
 
@@ -205,7 +206,7 @@ test "offers that don't fit on one page can all be reached" {
   var seat = Seat(after_building(marked(picture, 'o')))
   _ = seat.build(marked(picture, '*')[0])
   count = seat.state.game.offer_count()
-  expect count > offers_per_page
+  expect count > lines_per_page
   for number in 2..=count {
     screen = seat.press(down)
     expect screen.contains("{number} of {count}") and screen.count("> ") == 1
@@ -815,4 +816,117 @@ test "a whole game on the screen is against the rival that you picked, and hides
   }
 
   expect seat.press("").contains("Game over")
+}
+
+// Plans.
+
+// Returns the plans on this page of the list.
+fn Seat.listed_plans(edit self) -> List<Text> { @panel().filter(line => line.contains(" more: ")) }
+
+// Returns the cells that show ○, and those that show ◌.
+fn Seat.marks(self, owner: Player = :you) -> (List<Cell>, List<Cell>) {
+  (@showing('○', picture.player_color(owner)), @showing('◌', picture.player_color(owner)))
+}
+
+const two_households = huts_around([at(9, 3)]) + huts_around([at(17, 3)])
+
+test "with one hut there are no plans, and Enter does nothing" {
+  var seat = Seat(after_building([at(11, 5)]))
+  screen = seat.press("p")
+  expect screen.contains("You have no plans.") and seat.press("\r jl") == screen
+  expect seat.press("\t").contains("The rival has no plans.") and seat.press("\r\t") == screen
+}
+
+test "p lists your plans, and the plain highlights the one that's selected" {
+  var seat = Seat(after_building(three_huts))
+  before = seat.press("")
+  expect before.contains("p: plans") and seat.press("p").contains("Your plans: 1 of 3")
+  expect seat.listed_plans() == ["> 3 more: +7", "4 more: +7", "4 more: +7"]
+
+  (keys, number, yard) = each(
+    ("", 1, at(13, 5)),
+    (down, 2, at(13, 3)),
+    ("ll", 3, at(10, 4)),
+    (left, 3, at(10, 4)),
+    ("jjj", 1, at(13, 5)),
+  )
+  expect seat.press(keys).contains("Your plans: {number} of 3")
+  expect seat.highlighted("\"") == [yard] and seat.highlighted_fences() == huts_around([yard])
+  expect seat.marks() == (huts_around([yard]).filter(hut => not three_huts.has(hut)), [])
+  expect seat.press(each(escape, "p")) == before
+}
+
+test "p does nothing unless it's your turn to build" {
+  var seat = Seat(
+    each(
+      Game.new(:rival),
+      until_a_choice(marked(two_yards, 'o') + [at(2, 2)]) else panic("nothing was offered"),
+      finished_with([at(3, 5)], [at(21, 5)]),
+    )
+  )
+  before = seat.press("")
+  expect seat.press("p") == before and seat.state.page is :plain
+}
+
+test "?, n and q close the list of plans, and then act as usual" {
+  var seat = Seat(after_building(three_huts))
+  before = seat.press("")
+  (key, words) = each(("?", "Pick a rival"), ("n", "Pick a rival"), ("q", "Leave this game"))
+  screen = seat.press("p{key}")
+  expect screen.contains(words) and not screen.contains("Your plans")
+  expect seat.press(escape) == before
+}
+
+test "plans are listed ten to a page, and a hut that has to wait is marked apart" {
+  var seat = Seat(after_building(five_huts))
+  expect seat.press("p").contains("Your plans: 1 of 12") and not seat.press("").contains("…")
+  expect seat.listed_plans().join(",")
+    == "> 1 more: +7,3 more: +10" + ",4 more: +9".repeat(5) + ",4 more: +7".repeat(3)
+
+  var marks = List<(List<Cell>, List<Cell>)>()
+  for _ in 0..11 {
+    _ = seat.press(down)
+    marks.push(seat.marks())
+  }
+
+  expect seat.listed_plans() == ["4 more: +7", "> 4 more: +7"]
+  expect marks[0] == ([at(10, 6), at(11, 7), at(13, 7)], [])
+  expect marks[1..6].has(([at(10, 4), at(9, 5), at(10, 6)], [at(12, 6)]))
+}
+
+test "a plan that closes a village highlights its households and its green" {
+  var seat = Seat(after_building(two_households))
+  seat.go_to(at(9, 3))
+  _ = seat.press("p")
+  expect seat.listed_plans()
+    == ["> 6 more: +79 village", "6 more: +76 village", "6 more: +76 village"]
+  expect seat.highlighted_fences() == huts_around([at(9, 3), at(17, 3), at(13, 7)])
+  expect seat.highlighted("*") == [at(12, 4), at(14, 4), at(13, 5)]
+  expect seat.highlighted(picture.held_mark).is_empty()
+  for yard in [at(13, 7), at(12, 6), at(14, 6)] {
+    expect seat.highlighted("\"") == [at(9, 3), at(17, 3), yard]
+    _ = seat.press(down)
+  }
+}
+
+// Returns a game in which both players have built on just these cells, and it's your turn.
+fn after_both_build(yours: [Cell], rivals: [Cell]) -> Game {
+  var current = Game.new(:you)
+  for move, cell in yours {
+    current.build(cell)
+    current.build(rivals[move])
+  }
+
+  current
+}
+
+const rivals_three: List<Cell> = [at(2, 2), at(4, 2), at(5, 3)]
+
+test "Tab switches between your plans and the rival's, and selects the first" {
+  var seat = Seat(after_both_build(three_huts, rivals_three))
+  expect seat.press("pj").contains("tab: rival's plans")
+  expect seat.press("\t").contains("Rival's plans: 1 of 3")
+  expect seat.listed_plans()[0] == "> 3 more: +7" and seat.highlighted("\"") == [at(3, 3)]
+  expect seat.marks(:rival) == ([at(1, 3), at(2, 4), at(4, 4)], []) and seat.marks() == ([], [])
+  expect seat.press("j\t").contains("Your plans: 1 of 3")
 }
