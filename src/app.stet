@@ -17,6 +17,9 @@ pub fn PlanList.selection(self) -> read Plan? { @plans.get(@selected) }
 
 pub type Page = rules | plain | plans(PlanList) | confirm_quit | confirm_new_game(Skill)
 
+// `spoiled` lasts until you next build or follow a plan.
+pub type Following = nothing | plan(Plan) | spoiled
+
 pub type App {
   pub readonly page: Page = :rules,
   pub readonly game: Game,
@@ -24,6 +27,7 @@ pub type App {
   pub readonly cursor: Cell = grid.cell_count / 2,
   pub readonly offer: Size = 0,           // the ring that's selected, while several are on offer
   pub readonly refusal: Refusal? = none,  // why the last key did nothing
+  pub readonly following: Following = :nothing,
   first_player: Player = :you,
   rng: Rng,
 }
@@ -106,6 +110,42 @@ pub fn App.select_plan(edit self, arrow: Arrow) {
   }
 }
 
+// Follows the plan that's selected, if it's yours.
+pub fn App.confirm_plan(edit self) {
+  :plans(list) = @page else return
+  plan = list.selection() else return
+  if list.owner == :rival { return }
+
+  @following = :plan(plan)
+  @cursor = plan.ready[0]
+  @refusal = none
+  @page = :plain
+}
+
+// Does nothing while offers are listed.
+pub fn App.stop_following(edit self) {
+  proved require @page is :plain
+
+  if @following is :plan(_) and not @is_choosing() { @following = :nothing }
+}
+
+// Returns what's left of it after a decision by either player.
+fn Following.after_decision(self, current: Game) -> Following {
+  :plan(plan) = self else return self
+  if current.board.households.any(fused => plan.has_ring_of(fused)) { return :nothing }
+
+  // The ring that's yet to be chosen decides which huts stay loose, and who is outnumbered.
+  if current.offer_count() > 0 { return self }
+  :plan(plan.updated(current.board, current.side(:you).huts_left) else return :spoiled)
+}
+
+// Returns none unless the followed plan's ring is among your offers.
+fn Following.find_offer(self, current: Game) -> Size? {
+  :plan(plan) = self else return none
+  :choosing_household(offers) = current.phase else return none
+  offers.find_where(offer => plan.has_ring_of(offer))
+}
+
 pub fn App.press_arrow(edit self, arrow: Arrow) {
   proved require @page is :plain
 
@@ -144,9 +184,11 @@ pub fn App.confirm(edit self) {
   @refusal = none
   (if @is_choosing() { @game.choose(@offer) } else { @game.build(@cursor) }) catch refusal {
     @refusal = refusal
+    return
   }
 
-  @offer = 0
+  @following = if @following is :spoiled { :nothing } else { @following.after_decision(@game) }
+  @offer = @following.find_offer(@game) else 0
 }
 
 pub fn App.let_rival_act(edit self) {
@@ -156,4 +198,6 @@ pub fn App.let_rival_act(edit self) {
   rival.act(edit @game, @skill, edit @rng) catch refusal {
     panic("the rival's move was refused: {refusal.name}")
   }
+
+  @following = @following.after_decision(@game)
 }

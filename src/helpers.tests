@@ -54,6 +54,36 @@ pub fn after_rival_builds(cells: [Cell]) -> Game {
   current
 }
 
+// Returns the last cell on which the rival can build without touching any of these.
+pub fn reply_clear_of(cells: [Cell], current: Game) -> Cell? {
+  grid.all_cells.last_where(reply => {
+    game.may_build(current.board, :rival, reply)
+      and cells.all(cell => grid.distance(cell, reply) > 1)
+  })
+}
+
+// Returns a game in which you've built on these cells, and the rival has filled the last rows.
+pub fn after_building(cells: [Cell]) -> Game {
+  var current = Game.new(:you)
+  for cell in cells {
+    current.build(cell)
+    current.build(reply_clear_of(cells, current) else panic("the rival has no room"))
+  }
+
+  current
+}
+
+// Returns a game in which both players have built on just these cells, and it's your turn.
+pub fn after_both_build(yours: [Cell], rivals: [Cell]) -> Game {
+  var current = Game.new(:you)
+  for move, cell in yours {
+    current.build(cell)
+    current.build(rivals[move])
+  }
+
+  current
+}
+
 // These are on the ring of six around (13, 5).
 pub const three_huts: List<Cell> = [at(11, 5), at(12, 4), at(14, 4)]
 pub const five_huts: List<Cell> = three_huts + [at(15, 5), at(14, 6)]

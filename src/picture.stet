@@ -154,12 +154,14 @@ pub fn highlight_plan(edit frame: Frame, board: Board, plan: Plan) {
     draw_household(edit frame, board, plan.household, is_highlighted: true)
   }
 
-  draw_missing_huts(edit frame, plan)
+  draw_missing_huts(edit frame, board, plan)
 }
 
-fn draw_missing_huts(edit frame: Frame, plan: Plan) {
+pub fn draw_missing_huts(edit frame: Frame, board: Board, plan: Plan) {
   style = Style { color: player_color(plan.household.owner), bold: true }
   for cell in plan.missing {
+    // The rival may have just built here, and still be choosing its ring.
+    if not board.is_open(cell) { continue }
     put(edit frame, cell, if plan.ready.has(cell) { ready_mark } else { later_mark }, style)
   }
 }

@@ -15,6 +15,10 @@ pub type Plan {
 
 pub fn Plan.closes_village(self) -> Bool { @outcome.village is not none }
 
+pub fn Plan.has_ring_of(self, household: Household) -> Bool {
+  @household.huts().sorted() == household.huts().sorted()
+}
+
 // Returns every plan of `owner`'s, best first.
 pub fn all(board: Board, owner: Player, huts_left: Size) -> List<Plan> {
   var found = List<Plan>(), known = ReadyHuts()
@@ -24,6 +28,13 @@ pub fn all(board: Board, owner: Player, huts_left: Size) -> List<Plan> {
 
   found.sort_by(plan => (not plan.closes_village(), plan.missing.size, -plan.outcome.points))
   found
+}
+
+// Returns the same ring's plan on a later board, or none if it's no longer one.
+pub fn Plan.updated(self, board: Board, huts_left: Size) -> Plan? {
+  household = try unfinished.household_on(board, @household.owner, huts_left, @household.huts())
+  var known = ReadyHuts()
+  plan_for(board, household, edit known)
 }
 
 // The huts that can come first, for each list of missing ones. Thousands of rings through one clump

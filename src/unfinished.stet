@@ -12,6 +12,16 @@ fn lacks_few_enough(size: Int, missing: Int, huts_left: Size) -> Bool {
   missing <= huts_left and (missing <= max_missing or size <= smallest_ring)
 }
 
+// Returns the household on this ring, if it's one of those that `households` would find.
+pub fn household_on(board: Board, owner: Player, huts_left: Size, ring: [Cell]) -> Household? {
+  proved require grid.is_ring(ring)
+
+  if not ring.all(cell => board.is_open(cell) or board.has_loose_hut(owner, cell)) { return none }
+  missing = ring.count(cell => board.is_open(cell))
+  if missing == 0 or not lacks_few_enough(ring.size, missing, huts_left) { return none }
+  Household.around(owner, ring, cell => board.is_open(cell))
+}
+
 // Returns every household of `owner`'s loose huts and open cells that lacks some huts, but few
 // enough. Each ring starts at its first open cell, and goes on to the earlier of that cell's two
 // neighbors, so none is met twice.

@@ -122,16 +122,20 @@ fn take_turns(edit state: App) {
   proved require state.page is :plain
 
   if pressed_arrow() is some(arrow) { state.press_arrow(arrow) }
-  if ui.is_pressed(:enter) or ui.is_pressed(:char(' ')) { state.confirm() }
+  if is_confirmed() { state.confirm() }
+  if ui.is_pressed(:escape) { state.stop_following() }
   if state.is_rivals_turn() and ui.every("rival", rival_delay) { state.let_rival_act() }
   if ui.is_pressed(:char('p')) { state.list_plans(:you) }
 }
 
 fn browse_plans(edit state: App, owner: Player) {
   if pressed_arrow() is some(arrow) { state.select_plan(arrow) }
+  if is_confirmed() { state.confirm_plan() }
   if ui.is_pressed(:tab) { state.list_plans(owner.other()) }
   if ui.is_pressed(:escape) or ui.is_pressed(:char('p')) { state.turn_to(:plain) }
 }
+
+fn is_confirmed() -> Bool { ui.is_pressed(:enter) or ui.is_pressed(:char(' ')) }
 
 fn pressed_arrow() -> Arrow? {
   for arrow in Arrow.all {
@@ -150,13 +154,18 @@ table keys_for(arrow: Arrow) -> (tui.Key, Char) {
 }
 
 table plan_keys(owner: Player) -> Str {
-  :you   => "tab: rival's plans"
+  :you   => "enter: follow   tab: rival's plans"
   :rival => "tab: your plans"
 }
 
 fn key_help(state: App) -> Text {
   if state.page is :plans(list) {
     return " arrows: select   {plan_keys(list.owner)}   esc: close   ?: rules"
+  }
+
+  // This one is tighter, to fit in `min_columns`.
+  if state.following is :plan(_) and not state.is_choosing() {
+    return " arrows: move  enter: build  p: plans  esc: unfollow  ?: rules  n: new  q: quit"
   }
 
   actions = if state.is_choosing() {
@@ -195,8 +204,10 @@ fn draw_plain(edit frame: Frame, state: App) {
       picture.draw_household(edit frame, board, offers[state.offer], is_highlighted: true)
     :choosing_village(offers) if state.is_choosing() =>
       picture.highlight_village(edit frame, board, offers[state.offer])
-    else =>
+    else => {
+      if state.following is :plan(plan) { picture.draw_missing_huts(edit frame, board, plan) }
       picture.draw_brackets(edit frame, state.cursor, "[", "]", Style { bold: true, reverse: true })
+    }
   }
 }
 
@@ -232,7 +243,8 @@ fn side_panel(state: App) {
 fn status(state: App) -> Str {
   if state.game.phase is :over { return verdict(state.game.leader()) }
   if state.is_rivals_turn() { return "The rival is thinking." }
-  if state.refusal is some(refusal) { explain(refusal) } else { "Your turn." }
+  if state.refusal is some(refusal) { return explain(refusal) }
+  if state.following is :spoiled { "Your plan is spoiled." } else { "Your turn." }
 }
 
 fn legend() {

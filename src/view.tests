@@ -2,7 +2,11 @@
 import random { Rng }
 import ./game { Game }
 import ./grid { Cell }
-import ./helpers { after_rival_builds, at, five_huts, huts_around, marked, three_huts }
+import ./helpers {
+  after_both_build, after_building, after_rival_builds, at, five_huts, huts_around, marked,
+  reply_clear_of, three_huts,
+}
+import ./plans
 
 const up = "\x1b[A"
 const down = "\x1b[B"
@@ -141,25 +145,6 @@ test "a refusal is explained, and costs no turn" {
   theirs = seat.state.game.side(:rival).last_move else panic("the rival hasn't moved")
   expect seat.build(grid.adjacent(theirs.cell)[0]).contains("The rival has more")
   expect seat.state.game.side(:you).huts_left == 39
-}
-
-// Returns the last cell on which the rival can build without touching any of these.
-fn reply_clear_of(cells: [Cell], current: Game) -> Cell? {
-  grid.all_cells.last_where(reply => {
-    game.may_build(current.board, :rival, reply)
-      and cells.all(cell => grid.distance(cell, reply) > 1)
-  })
-}
-
-// Returns a game in which you've built on these cells, and the rival has filled the last rows.
-fn after_building(cells: [Cell]) -> Game {
-  var current = Game.new(:you)
-  for cell in cells {
-    current.build(cell)
-    current.build(reply_clear_of(cells, current) else panic("the rival has no room"))
-  }
-
-  current
 }
 
 const two_yards = """
@@ -909,17 +894,6 @@ test "a plan that closes a village highlights its households and its green" {
   }
 }
 
-// Returns a game in which both players have built on just these cells, and it's your turn.
-fn after_both_build(yours: [Cell], rivals: [Cell]) -> Game {
-  var current = Game.new(:you)
-  for move, cell in yours {
-    current.build(cell)
-    current.build(rivals[move])
-  }
-
-  current
-}
-
 const rivals_three: List<Cell> = [at(2, 2), at(4, 2), at(5, 3)]
 
 test "Tab switches between your plans and the rival's, and selects the first" {
@@ -929,4 +903,82 @@ test "Tab switches between your plans and the rival's, and selects the first" {
   expect seat.listed_plans()[0] == "> 3 more: +7" and seat.highlighted("\"") == [at(3, 3)]
   expect seat.marks(:rival) == ([at(1, 3), at(2, 4), at(4, 4)], []) and seat.marks() == ([], [])
   expect seat.press("j\t").contains("Your plans: 1 of 3")
+}
+
+test "following a plan replaces any other, and its marks are hidden while plans are listed" {
+  var seat = Seat(after_building(three_huts))
+  expect seat.press("p").contains("enter: follow")
+  _ = seat.press("\rpk")
+  second: (List<Cell>, List<Cell>) = ([at(9, 3), at(11, 3), at(8, 4), at(9, 5)], [])
+  expect seat.marks() == second
+  expect seat.press(each("\r", " ")).contains("Your turn.")
+  expect seat.marks() == second and seat.state.cursor == at(9, 3)
+  _ = seat.press("p\t")
+  expect seat.marks() == ([], [])
+}
+
+test "following ends quietly at Esc on the plain, or at a new game" {
+  var seat = Seat(after_building(three_huts))
+  screen = seat.press(each("p\r", "p\r\r"))
+  expect screen.contains("esc: unfollow") and screen.contains("q: quit")
+  _ = seat.press(each(escape, "n2y"))
+  seat.wait_for_rival()
+  expect seat.marks() == ([], []) and seat.press("").contains("Your turn.")
+}
+
+// Presses some keys in the list of plans, and then leaves it.
+fn Seat.browse(edit self, edit rng: Rng) {
+  _ = @press("p")
+  while @state.page is :plans(_) {
+    expect not @press(["j", "j", "k", "\t", "\r", " ", "p", escape][rng.below(8)]).contains("…")
+  }
+}
+
+test "in whole games, plans change nothing, and one is followed for as long as it's a plan" {
+  set_time_limit(120s)
+  var rng = random.new(1), fused = 0, spoiled = 0
+  for _ in 0..6 {
+    // The same game is played beside it with no plans. Its rival has the Seat's seed.
+    var seat = Seat(), twin = Game.new(:you), rivals_rng = random.new(1)
+    while twin.phase is not :over {
+      if seat.state.is_building() and rng.below(2) == 0 { seat.browse(edit rng) }
+      followed = copy seat.state.following
+      if twin.turn == :rival {
+        while twin.turn == :rival and twin.phase is not :over {
+          rival.act(edit twin, :keen, edit rivals_rng)
+        }
+
+        seat.wait_for_rival()
+      } else {
+        var tried = copy twin
+        rival.act(edit tried, :gentle, edit rng)
+        elsewhere = (tried.side(:you).last_move else panic("you haven't moved")).cell
+        var wanted = seat.marks().0 + [elsewhere]
+        if followed is :plan(plan) and rng.below(3) == 0 {
+          wanted += plan.household.yard.filter(inner => game.may_build(twin.board, :you, inner))
+        }
+
+        cell = wanted[rng.below(wanted.size)]
+        twin.build(cell)
+        _ = seat.build(cell)
+        while twin.offer_count() > 0 {
+          twin.choose(seat.state.offer)
+          _ = seat.press("\r")
+        }
+      }
+
+      expect seat.state.game == twin
+      :plan(before) = followed else continue
+      listed = plans.all(twin.board, :you, twin.side(:you).huts_left)
+      if listed.first_where(plan => plan.has_ring_of(before.household)) is some(plan) {
+        expect seat.marks() == (plan.ready, plan.missing.filter(hut => not plan.ready.has(hut)))
+      } else {
+        has_fused = twin.board.households.any(household => before.has_ring_of(household))
+        expect seat.marks() == ([], []) and (seat.state.following is :spoiled) != has_fused
+        if has_fused { fused += 1 } else { spoiled += 1 }
+      }
+    }
+  }
+
+  expect fused >= 10 and spoiled >= 5
 }
