@@ -1,7 +1,9 @@
 # Notes
 
 ## Open questions
-None.
+- Where should blocking put the cursor in case 7 of "List the rings that I could close"? The case says
+  (1,3), but the rival's hut at (2,2) outnumbers you there, and the ticket's rule is the first missing
+  hut "where I may build". The program follows the rule, as case 8 does, and goes to (2,4).
 
 ## Rules that must always hold
 1. A hut is in at most one household, and a household is in at most one village.

@@ -10,7 +10,12 @@ import ./rival { Skill }
 pub type Arrow = left | right | up | down
 
 // One player's plans, as the panel lists them. They're frozen since every key copies the App.
-pub data PlanList { owner: Player, plans: Frozen<List<Plan>>, selected: Size = 0 }
+pub data PlanList {
+  owner: Player,
+  plans: Frozen<List<Plan>>,
+  selected: Size = 0,
+  failed_to_block: Bool = false,  // whether you've just tried to, and can't build on that ring
+}
 
 // Returns none if the list is empty.
 pub fn PlanList.selection(self) -> read Plan? { @plans.get(@selected) }
@@ -107,17 +112,24 @@ fn shifted(selected: Size, count: Size, arrow: Arrow) -> Size {
 pub fn App.select_plan(edit self, arrow: Arrow) {
   if edit @page is :plans(list) and not list.plans.is_empty() {
     list.selected = shifted(list.selected, list.plans.size, arrow)
+    list.failed_to_block = false
   }
 }
 
-// Follows the plan that's selected, if it's yours.
+// Follows your selected plan, or goes to where you could block the rival's.
 pub fn App.confirm_plan(edit self) {
   :plans(list) = @page else return
   plan = list.selection() else return
-  if list.owner == :rival { return }
+  if list.owner == :you {
+    @following = :plan(plan)
+    @cursor = plan.ready[0]
+  } else if plan.missing.first_where(hut => game.may_build(@game.board, :you, hut)) is some(cell) {
+    @cursor = cell
+  } else {
+    @page = :plans(PlanList { ..list, failed_to_block: true })
+    return
+  }
 
-  @following = :plan(plan)
-  @cursor = plan.ready[0]
   @refusal = none
   @page = :plain
 }

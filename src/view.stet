@@ -155,7 +155,7 @@ table keys_for(arrow: Arrow) -> (tui.Key, Char) {
 
 table plan_keys(owner: Player) -> Str {
   :you   => "enter: follow   tab: rival's plans"
-  :rival => "tab: your plans"
+  :rival => "enter: block   tab: your plans"
 }
 
 fn key_help(state: App) -> Text {
@@ -299,6 +299,9 @@ fn plan_list(list: PlanList) {
 
   ui.text("{plans_title(list.owner)}: {list.selected + 1} of {list.plans.size}", style: bold)
   paged_list(list.plans.size, list.selected, at => hints.about_plan(list.plans[at]))
+
+  // A full page leaves room for just two more lines.
+  if list.failed_to_block { return ui.text("You can't build on that ring.", style: bold) }
   ui.column(() => {
     ui.label("{picture.ready_mark} can come first", style: player_style(list.owner))
     ui.label("{picture.later_mark} has to wait", style: player_style(list.owner))

@@ -982,3 +982,31 @@ test "in whole games, plans change nothing, and one is followed for as long as i
 
   expect fused >= 10 and spoiled >= 5
 }
+
+// The ticket's case 7 says (1, 3), but the rival's hut at (2, 2) outnumbers you there. See
+// NOTES.md.
+test "Enter on the rival's plan goes to where you could block it, and you keep your own" {
+  var seat = Seat(after_both_build(three_huts, rivals_three))
+  expect seat.press("p\rp\t").contains("enter: block")
+  expect seat.press(each("\r", " ")).contains("Your turn.") and seat.state.cursor == at(2, 4)
+  expect seat.marks() == ([at(15, 5), at(12, 6), at(14, 6)], []) and seat.marks(:rival) == ([], [])
+}
+
+test "blocking goes to the first missing hut where you may build" {
+  (yours, blocked) = each((at(14, 4), at(2, 4)), (at(0, 4), at(1, 3)))
+  var seat = Seat(after_both_build(three_huts[..2] + [yours], rivals_three))
+  _ = seat.press("p\t\r\r")
+  expect seat.state.game.board.hut_owner(blocked) == :you
+}
+
+test "the list stays up if you can't build on the rival's ring" {
+  var seat = Seat(after_both_build(five_huts, rivals_three + [at(4, 4), at(2, 4)]))
+  listed = seat.press("p\rp\t")
+  expect listed.contains("Rival's plans: 1 of 10") and seat.listed_plans()[0] == "> 1 more: +7"
+
+  expect seat.press("\r").contains("Rival's plans: 1 of 10") and seat.listed_plans().size == 10
+  expect seat.panel().join(" ").contains("You can't build on that ring.")
+  expect seat.press(each("jk", "\t\t")) == listed
+  _ = seat.press(escape)
+  expect seat.marks() == ([at(12, 6)], []) and seat.state.cursor == at(12, 6)
+}
