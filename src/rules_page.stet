@@ -28,11 +28,12 @@ pub fn show() {
     ground, and they fuse into a village. It adds {score.village_factor} times its households' points,
     and {score.village_factor} for each cell of its green ({picture.green_mark}). The yard of a household in a
     village is drawn as {picture.member_mark}, and a loose one keeps {picture.yard_mark}.
+    A piece joins only one ring, and nobody builds on a yard or a green. If your move closes several
+    rings, you choose one.
     """)
-  ui.text(
-    """
-      A piece joins only one ring, and nobody builds on a yard or a green. If your move closes several
-      rings, you choose one.
-      """.replace("\n", " ")
-  )
+  section("Plans.", bold, """
+    p lists the rings that you could soon close if the rival stood still, with their points. Enter
+    follows one: build on any {picture.ready_mark} each turn, while a {picture.later_mark} has to wait.
+    Tab lists the rival's, and Enter then finds where to block one.
+    """)
 }

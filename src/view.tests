@@ -456,6 +456,7 @@ test "the rules fit on the screen, and a digit picks the rival" {
   screen = seat.press("")
   expect screen.contains("you choose one") and screen.contains("3: ruthless")
   expect screen.words().list().join(" ").contains("a household in a village is drawn as =")
+  expect screen.contains("Plans. p lists") and not screen.contains("…")
   expect seat.press("3").contains("Rival (ruthless)")
 }
 
