@@ -73,6 +73,11 @@ pub fn Board.is_open(self, cell: Cell) -> Bool { @ground[cell] == :open }
 
 pub fn Board.has_loose_hut(self, owner: Player, cell: Cell) -> Bool { @ground[cell] == :hut(owner) }
 
+// Returns whether this cell could be on the ring of a new household of `owner`'s.
+pub fn Board.has_room_for_hut(self, owner: Player, cell: Cell) -> Bool {
+  @is_open(cell) or @has_loose_hut(owner, cell)
+}
+
 // Returns whether the household at this position is `owner`'s, and is in no village.
 pub fn Board.has_loose_household(self, owner: Player, at: Size) -> Bool {
   // The proof that no village is overlooked relies on this, to leave out no household.
@@ -158,7 +163,7 @@ pub fn Board.with_household(self, household: Household) -> Board {
 
 // The household could fuse once the huts that it lacks were built.
 pub spec fn Board.has_room_for(self, household: Household) -> Bool {
-  household.huts().all(cell => @is_open(cell) or @has_loose_hut(household.owner, cell))
+  household.huts().all(cell => @has_room_for_hut(household.owner, cell))
     and household.yard.all(cell => @is_open(cell))
 }
 

@@ -44,12 +44,15 @@ const adjacent_cells_are_right: Bool = lists_just_the_next_cells(adjacent_cells)
 
 fn lists_just_the_next_cells(lists: [List<Cell>]) -> Bool {
   lists.size == cell_count and every cell in 0..cell_count {
-    every other in 0..cell_count { lists[cell].has(other) == (distance(cell, other) == 1) }
+    every other in 0..cell_count {
+      lists[cell].count(next => next == other) == if distance(cell, other) == 1 { 1 } else { 0 }
+    }
   }
 }
 
 pub fn adjacent(cell: Cell) -> [Cell] {
   claim every other: Cell { result.has(other) == touches(cell, other) }
+  claim has_no_repeats(result)
 
   prove adjacent_cells_are_right
   adjacent_cells[cell]

@@ -67,7 +67,7 @@ pub spec fn is_loose_ring(board: Board, owner: Player, ring: [Cell]) -> Bool {
     and surrounds_open_ground(board, ring)
 }
 
-spec fn surrounds_open_ground(board: Board, wall: [Cell]) -> Bool {
+pub spec fn surrounds_open_ground(board: Board, wall: [Cell]) -> Bool {
   any enclosure: grid.Enclosure {
     grid.same_cells(enclosure.wall, wall) and enclosure.inside.any(inner => board.is_open(inner))
   }
