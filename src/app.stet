@@ -38,6 +38,19 @@ pub type App {
 }
   claim @offer == 0 or (@game.turn == :you and @offer < @game.offer_count())
 
+  // Plans are listed only while it's your turn to build, and the list is never out of date.
+  claim if @page is :plans(list) {
+    @game.turn == :you
+      and @game.phase is :building
+      and list.plans.value == plans.all(@game.board, list.owner, @game.side(list.owner).huts_left)
+  }
+
+  // Once a move is complete, the marks of the plan that you follow hold for the new board.
+  claim if @following is :plan(plan) {
+    plan.household.owner == :you
+      and (@game.offer_count() > 0 or plan.holds_on(@game.board, :you, @game.side(:you).huts_left))
+  }
+
   // An unfinished game is never lost unless a question is up.
   claim every method {
     if (old self).is_under_way() and (old @page) is :rules | :plain | :plans(_) {
@@ -58,6 +71,8 @@ pub fn App.new(take first_game: Game, seed: u64) -> App {
 }
 
 pub fn App.turn_to(edit self, page: Page) {
+  proved require page is not :plans(_)
+
   // The game, its rival, the cursor, the offer and who goes first next time all stay as they are.
   claim identical(self, App { ..old self, page })
 
@@ -86,6 +101,8 @@ pub fn App.is_building(self) -> Bool { @game.turn == :you and @game.phase is :bu
 
 // Does nothing unless it's your turn to build.
 pub fn App.list_plans(edit self, owner: Player) {
+  claim identical(self, App { ..old self, page: @page })
+
   if not @is_building() { return }
   found = plans.all(@game.board, owner, @game.side(owner).huts_left)
   @page = :plans(PlanList { owner, plans: Frozen.of(found) })
@@ -110,6 +127,8 @@ fn shifted(selected: Size, count: Size, arrow: Arrow) -> Size {
 }
 
 pub fn App.select_plan(edit self, arrow: Arrow) {
+  claim identical(self, App { ..old self, page: @page })
+
   if edit @page is :plans(list) and not list.plans.is_empty() {
     list.selected = shifted(list.selected, list.plans.size, arrow)
     list.failed_to_block = false
@@ -118,6 +137,14 @@ pub fn App.select_plan(edit self, arrow: Arrow) {
 
 // Follows your selected plan, or goes to where you could block the rival's.
 pub fn App.confirm_plan(edit self) {
+  claim identical(self, App {
+    ..old self,
+    page: @page,
+    cursor: @cursor,
+    refusal: @refusal,
+    following: @following,
+  })
+
   :plans(list) = @page else return
   plan = list.selection() else return
   if list.owner == :you {
@@ -137,6 +164,7 @@ pub fn App.confirm_plan(edit self) {
 // Does nothing while offers are listed.
 pub fn App.stop_following(edit self) {
   proved require @page is :plain
+  claim identical(self, App { ..old self, following: @following })
 
   if @following is :plan(_) and not @is_choosing() { @following = :nothing }
 }

@@ -118,10 +118,10 @@ fn is_sheltered(cell: Cell, zones: [Zone; cell_count]) -> Bool {
 pub fn Enclosure.new(wall: [Cell]) -> Enclosure {
   claim result.wall == wall
 
-  // It misses nothing that this wall cuts off.
+  // It misses nothing that this wall cuts off, or that a part of it does.
   claim every other: Enclosure {
-    if same_cells(other.wall, wall) {
-      every cell in other.inside { result.inside.has(cell) }
+    if other.wall.all(cell => wall.has(cell)) {
+      every cell in other.inside { wall.has(cell) or result.inside.has(cell) }
     }
   }
 
@@ -136,16 +136,16 @@ pub fn Enclosure.new(wall: [Cell]) -> Enclosure {
   loop {
     invariant every cell: Cell { (zones[cell] == :wall) == wall.has(cell) }
     invariant every other: Enclosure {
-      if same_cells(other.wall, wall) {
-        every inner in other.inside { zones[inner] == :inside }
+      if other.wall.all(part => wall.has(part)) {
+        every inner in other.inside { zones[inner] != :outside }
       }
     }
 
     var inside = List<Cell>(), has_spread = false
     for cell in 0..cell_count {
       invariant every other: Enclosure {
-        if same_cells(other.wall, wall) {
-          every inner in other.inside { zones[inner] == :inside }
+        if other.wall.all(part => wall.has(part)) {
+          every inner in other.inside { zones[inner] != :outside }
         }
       }
 

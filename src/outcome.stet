@@ -10,27 +10,72 @@ pub data Outcome { village: Village?, points: Int }
 // It doesn't matter whether all of the household's huts have been built yet.
 pub fn of(board: Board, household: Household) -> Outcome {
   proved require board.has_room_for(household)
-
-  points = score.of_household(household)
-  if has_two_partners(board, household) {
-    after = board.with_finished(household)
-    if rings.villages_closed_by_newest(after).first() is some(village) {
-      return Outcome { village, points: points + score.of_village(after, village) }
-    }
+  claim if board.with_finished(household) returns finished
+      and rings.villages_closed_by_newest(finished) returns offers {
+    result.village == offers.first()
   }
 
-  Outcome { village: none, points }
+  claim result.points
+    == score.household_points(household)
+      + if result.village is some(village) {
+        score.village_points(board.households + [household], village)
+      } else {
+        0
+      }
+
+  points = score.of_household(household)
+  if not has_two_partners(board, household) {
+    proof closes_no_village(board, household)
+    return Outcome { village: none, points }
+  }
+
+  after = board.with_finished(household)
+  [best, ..] = rings.villages_closed_by_newest(after) else return Outcome { village: none, points }
+  Outcome { village: best, points: points + score.of_village(after, best) }
 }
 
 // A village needs a neighbor on each side. This spares most households the search for one.
 fn has_two_partners(board: Board, household: Household) -> Bool {
+  claim result or every later in 0..board.households.size {
+    every earlier in 0..later {
+      not (is_partner(board, household, earlier) and is_partner(board, household, later))
+    }
+  }
+
   var has_one = false
-  for at, other in board.households {
-    if board.has_loose_household(household.owner, at) and household.is_neighbor_of(other) {
+  for at in 0..board.households.size {
+    invariant has_one or every earlier in 0..at { not is_partner(board, household, earlier) }
+    invariant every later in 0..at {
+      every earlier in 0..later {
+        not (is_partner(board, household, earlier) and is_partner(board, household, later))
+      }
+    }
+
+    if is_partner(board, household, at) {
       if has_one { return true }
       has_one = true
     }
   }
 
   false
+}
+
+fn is_partner(board: Board, household: Household, at: Size) -> Bool {
+  board.has_loose_household(household.owner, at) and household.is_neighbor_of(board.households[at])
+}
+
+proof fn closes_no_village(board: Board, household: Household) {
+  require board.has_room_for(household) and not has_two_partners(board, household)
+  claim if board.with_finished(household) returns finished
+      and rings.villages_closed_by_newest(finished) returns offers {
+    offers.is_empty()
+  }
+
+  // The members on either side of it would be two partners.
+  after = board.with_finished(household)
+  if rings.villages_closed_by_newest(after) is [village, ..] {
+    prove rings.is_closed_by_newest(after, village)
+    prove is_partner(board, household, village.members[1])
+    prove is_partner(board, household, village.members[village.members.size - 1])
+  }
 }

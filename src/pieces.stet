@@ -80,6 +80,11 @@ pub spec fn are_neighbors(household: Household, other: Household) -> Bool {
   other.huts().any(hut => household.reaches(hut)) or household.huts().any(hut => other.reaches(hut))
 }
 
+pub proof fn neighboring_is_mutual(household: Household, other: Household) {
+  about are_neighbors(household, other)
+  claim are_neighbors(household, other) == are_neighbors(other, household)
+}
+
 // The members are different households, and each is a neighbor of the next.
 pub spec fn is_household_chain(households: [Household], members: [Size]) -> Bool {
   members.all(member => member < households.size)
