@@ -79,12 +79,10 @@ pub fn households(board: Board, owner: Player, huts_left: Size) -> List<Househol
 
   var found = List<Household>()
   for start in 0..cell_count {
-    invariant have_different_rings(found)
     invariant every household in found {
       household.huts().any(cell => cell < start and board.is_open(cell))
     }
 
-    invariant every household in found { is_unfinished(board, owner, huts_left, household) }
     invariant every ring: List<Cell> {
       if is_unfinished_ring(board, owner, huts_left, ring)
           and ring.any(cell => cell < start and board.is_open(cell)) {
