@@ -1011,3 +1011,14 @@ test "the list stays up if you can't build on the rival's ring" {
   _ = seat.press(escape)
   expect seat.marks() == ([at(12, 6)], []) and seat.state.cursor == at(12, 6)
 }
+
+test "hundreds of plans are all listed, and the last can be followed" {
+  var seat =
+    Seat(after_building(grid.all_cells.filter(cell => grid.distance(cell, at(11, 3)) <= 2)))
+  count = plans.all(seat.state.game.board, :you, 21).size
+  screen = seat.press("pk")
+  expect count > 200 and screen.contains("Your plans: {count} of {count}")
+  expect screen.count("> ") == 1 and not screen.contains("…")
+  marks = seat.marks()
+  expect seat.press("\r").contains("Your turn.") and seat.marks() == marks
+}

@@ -33,6 +33,8 @@ fn main() {
   wait_for(terminal, edit screen, "Your turn")
   terminal.add(" hhhhhhkkkkk".bytes)
   wait_for(terminal, edit screen, "(▲)", times: 2)  // One is in the legend.
+  terminal.add("p\t".bytes)
+  wait_for(terminal, edit screen, "The rival has no plans.")
   terminal.add("qy".bytes)
 
   // Read to the end, since it can't end while the terminal's buffer is full.
