@@ -31,7 +31,7 @@
 - A ring that's closed has to fuse. If a move closes just one, nothing is asked.
 - The list of offers is never cut. It's ranked by the points shown, most first, and then by fewest
   pieces. Villages that are still tied go by smallest green, and any other tie stays in the order that
-  the search found it. The first offer is selected at the start, unless you follow another's plan.
+  the search found it. The first offer is selected at the start, unless your plan's ring is on offer.
 - If the household that you choose closes several villages, you then choose among those.
 - Huts of either player may stand inside a ring. They stay loose, and aren't part of its yard or green.
 - Another ring's yard or green doesn't count as empty ground.
@@ -53,7 +53,7 @@
 - A question takes only y, n and Esc. After n or Esc you're on the plain, with the rival, the cursor,
   the selected offer and who goes first next time as they were.
 - The rival waits while a question is up, the rules are shown or the window is too small.
-- A lane has its owner's color, and yours where both players' lanes run.
+- Where both players' lanes run, the lane has your color.
 - Where one hut of yours could close a village, the cell's note gives the most that the move can
   score, over every household that it closes.
 - The list of plans is never cut, and has ten to a page. Villages come first, then fewest missing huts,

@@ -11,8 +11,11 @@ ruthless rival.
 
 | Key | What it does |
 |-|-|
-| Arrows, or h j k l | Moves the cursor, or picks among the rings on offer |
-| Enter or Space | Builds a hut, or fuses the ring that you picked |
+| Arrows, or h j k l | Moves the cursor, or picks among the rings on offer or the plans |
+| Enter or Space | Builds a hut, fuses the ring that you picked, or follows or blocks a plan |
+| p | Lists your plans when it's your turn to build, or closes that list |
+| Tab | Switches the list between your plans and the rival's |
+| Esc | Closes the list of plans. On the plain, it stops following your plan |
 | ? or n | Shows the rules, where 1, 2 or 3 starts a new game, asking first if yours is unfinished |
 | q | Quits, asking first if your game is unfinished |
 | Ctrl-C | Quits at once |
@@ -28,9 +31,28 @@ ruthless rival.
 - A **village**, outlined in magenta, is a ring of three or more neighboring households. It adds
   three times their points, and three for each cell of its green. The smallest adds 66. Its members'
   yards are drawn as a magenta `=`, and those of loose households as a yellow `"`.
+- Lanes (`:`) join neighboring households that are in no village. They have their owner's color.
 - A piece joins only one ring, and nobody builds on a yard or a green. If a move closes several
   rings, its player chooses one from a list that has the most points first.
 - The game ends when neither player can build, and the higher score wins.
+
+## Plans
+A **plan** is a household that a player could close if the other stood still. They have enough huts
+left, and could build just the missing ones in some order, so that none is refused and none but the
+last closes any ring. It lacks one to four huts, or up to six if it's a ring of six that would close a
+village. Its points are the household's, plus those of the best village that it would close.
+
+- p lists your plans, as in "3 more: +7" or "6 more: +79 village". Villages come first, then fewest
+  missing huts, then most points. The plain highlights the selected one. A missing hut is `○` if it
+  can come first, and `◌` if it has to wait.
+- Enter on your plan **follows** it, and its marks stay on the plain. Build on any `○` each turn to
+  close it. You may still build elsewhere. The panel says so if either player's move spoils it.
+- Enter on the rival's plan puts the cursor on the first of its missing huts where you may build, so
+  that you can **block** it.
+- Where one hut of yours could close a village, the panel says the most that the move can score.
+
+The list is never cut. A few thousand plans take under a tenth of a second. The most that we could
+arrange, about 460,000 through a horseshoe two huts thick, take 2 seconds and 800 MB.
 
 ## What's proved
 Rings:
@@ -65,6 +87,19 @@ Moves and scores:
 - Nobody moves while the rules or a question are up. Going there and back leaves the game, the cursor,
   the selected offer and who goes first next time as they were.
 
+Plans:
+- Every ring of a player's loose huts and open cells that surrounds open ground, and lacks few enough
+  huts, is found. It's left off the list only if it lacks five or six and closes no village, or if no
+  order to build it in was found. That the search for an order is right is only tested.
+- No ring is listed twice, none lacks more huts than is allowed or than its player has left, and the
+  list is in the order above. While it's up, it's the list for the game as it stands.
+- A hut on a `○` is accepted, and closes no ring unless it's the plan's last. That holds for the plan
+  that you follow too, after every complete move. That the rest can then be built is only tested.
+- A listed plan's points are its household's, plus those of the first village on offer once that
+  household has fused. That playing it out scores just those points is only tested.
+- Listing, selecting, following, blocking or dropping a plan changes nothing in the game, nor the
+  rival's luck.
+
 The proofs are about calls that return. They don't show that the searches for rings finish in good
 time, or that nothing panics: indexes, arithmetic and a few preconditions are checked as it runs.
 They take the grid's steps and distances as given, and stop short of the screen and the keys.
@@ -75,6 +110,11 @@ They take the grid's steps and distances as given, and stop short of the screen 
   nothing is offered twice.
 - Whole random games check that no ring of huts or of households is left standing, and that each
   player's huts add up to 40.
+- Plans, their points and their `○` are compared with a slow model that builds huts in every order.
+  In random games, plans of both players are played out on random `○`, and have to close their ring
+  and score just their points.
+- Whole games in which plans are listed and followed are compared with the same games without them.
+  They check that a plan is followed until it fuses or is no longer a plan.
 - In random positions, the plain highlights just the fences, yards and green that an offer would fuse.
 - After random games, just the members of villages are marked as members, and the cursor on a green
   highlights just its own village.
@@ -82,5 +122,6 @@ They take the grid's steps and distances as given, and stop short of the screen 
   changes behind a question.
 - A whole game against each rival is played by its keys, and compared with one that has no screen.
 - The grid's distances are compared with walks between every two cells.
-- Examples cover how well the rival plays, who goes first, the keys, both questions and Ctrl-C.
+- Examples cover how well the rival plays, who goes first, the keys, both questions, Ctrl-C, where
+  following and blocking put the cursor, the lanes' colors and the note about closing a village.
   They also cover the screen, including that the right winner is named and that the panel fits.
