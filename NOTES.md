@@ -1,9 +1,10 @@
 # Notes
 
 ## Open questions
-- Where should blocking put the cursor in case 7 of "List the rings that I could close"? The case says
-  (1,3), but the rival's hut at (2,2) outnumbers you there, and the ticket's rule is the first missing
-  hut "where I may build". The program follows the rule, as case 8 does, and goes to (2,4).
+- When should passing end the game? "Let either player pass" doesn't say, and as written both players
+  could pass forever, or the rival alone once you're out of huts. Rule 6 says that every game ends, so
+  a pass ends it at once if the other player has just passed, or can't build. That's so even if you
+  have many huts left, and nothing is asked first.
 
 ## Rules that must always hold
 1. A hut is in at most one household, and a household is in at most one village.
@@ -20,6 +21,8 @@
    that ring, and choosing it and its best village scores just the points shown.
 10. Every plan is listed, once.
 11. Listing or following plans never changes the game.
+12. A pass changes no cell, no score, and neither player's huts left.
+13. Only the player whose turn it is can pass.
 
 ## Other rules that a player would notice
 - The plain has 11 rows, of 13 and 12 cells in turn. Its edge is no part of any ring.
@@ -45,7 +48,13 @@
 - With the cursor on a green, that village's outline, green and members are highlighted, as on offer.
 - Rings of the same households are offered separately only if their greens differ.
 - A household in a village keeps its reach. The village adds none of its own.
-- There's no passing. A player who can't build is skipped, and leftover huts score nothing.
+- A player who can't build is skipped, and the panel doesn't call that a pass.
+- s passes only when it's your turn to build, so not while you have a ring to choose. It keeps the
+  cursor and the plan that you follow, and clears any refusal.
+- "You passed." or "The rival passed." stands in for the news of that player's last move until they
+  next build. `(▲)` stays on the rival's last hut.
+- A pass isn't building, so a game with only a pass doesn't count, and is left without a question.
+  Reading the rules and coming back keeps that pass.
 - You go first in the first game, and the players then take turns going first. A game in which
   nobody has built doesn't count.
 - q asks before it leaves an unfinished game, in a window of any size. So do 1, 2 and 3, which pick a
@@ -61,15 +70,16 @@
 - The list opens on your first plan, and Tab selects the other player's first, even from an empty list.
   The plain highlights the selected ring, its yard and the village that would be offered first.
 - The cursor and the marks of the plan that you follow are hidden while plans or offers are listed.
-  ?, n and q close the list of plans, and then act as usual.
+  s, ?, n and q close the list of plans, and then act as usual.
 - Following a plan replaces any other, and puts the cursor on its first `○`, reading from the top
   left. If your hut closes that ring and others, it's the offer that starts selected.
 - Following ends quietly when that ring fuses, at Esc on the plain with nothing listed (in either
-  player's turn), or at a new game. It outlasts the rules page and a question that you decline.
+  player's turn), at a pass that ends the game, or at a new game. It outlasts the rules page and a
+  question that you decline.
 - A plan is judged again once a move is complete, with its rings chosen. One that loses its village
   goes on if it lacks at most four huts. If it's no longer a plan, following ends, and "Your plan is
-  spoiled." stands in for "Your turn." until you build or follow a plan. Esc or a refused hut doesn't
-  clear that.
+  spoiled." stands in for "Your turn." until you build, pass or follow a plan. Esc or a refused hut
+  doesn't clear that.
 - Enter on the rival's plan puts the cursor on the first of its missing huts where you may build,
   whether `○` or `◌`. If there's none, the list stays, and says so until the next arrow or Tab. Either
   way you keep your own plan.

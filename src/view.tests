@@ -984,8 +984,7 @@ test "in whole games, plans change nothing, and one is followed for as long as i
   expect fused >= 10 and spoiled >= 5
 }
 
-// The ticket's case 7 says (1, 3), but the rival's hut at (2, 2) outnumbers you there. See
-// NOTES.md.
+// The first missing hut is at (1, 3), but the rival's hut at (2, 2) outnumbers you there.
 test "Enter on the rival's plan goes to where you could block it, and you keep your own" {
   var seat = Seat(after_both_build(three_huts, rivals_three))
   expect seat.press("p\rp\t").contains("enter: block")
