@@ -1,4 +1,4 @@
-// The turns of one game. Both players act only through `Game.build` and `Game.choose`.
+// The turns of one game. Both players act only through `Game.build`, `Game.choose` and `Game.pass`.
 import ./board { Board }
 import ./grid { Cell }
 import ./pieces { Household, Player, Village }
@@ -15,10 +15,14 @@ pub type Phase =
 
 pub type Refusal = not_now | taken | outnumbered | no_such_offer
 
-// What a player has done in one turn.
+// The hut that a player built in one turn, and the rings that it closed.
 pub data Move { cell: Cell, household: Household? = none, village: Village? = none }
 
-pub data Side { huts_left: Size = huts_each, last_move: Move? = none }
+pub data Side {
+  huts_left: Size = huts_each,
+  last_move: Move? = none,
+  has_passed: Bool = false,  // since they last built
+}
 
 pub type Game {
   pub readonly board: Board,
@@ -66,12 +70,15 @@ pub type Game {
     }
   }
 
-  // Whoever has the turn has something to do, and the game is over only when nobody can build.
+  // Whoever has the turn has something to do, and the game is over only when each player has passed
+  // or can't build.
   claim if @phase is :choosing_household(offers) { not offers.is_empty() }
   claim if @phase is :choosing_village(offers) { not offers.is_empty() }
   claim if @phase is :building { can_move(@board, @sides, @turn) }
   claim if @phase is :over {
-    every player: Player { not can_move(@board, @sides, player) }
+    every player: Player {
+      @sides[Int(player)].has_passed or not can_move(@board, @sides, player)
+    }
   }
 
   // Nothing undoes a ring that has fused, or lowers a score.
@@ -87,22 +94,25 @@ pub fn Game.new(first: Player) -> Game { Game { board: Board.new(), turn: first 
 pub fn Game.side(self, player: Player) -> read Side { @sides[Int(player)] }
 
 // A bound on the decisions that are still to come. Each hut is built, and may then need a choice
-// of household and a choice of village.
+// of household and a choice of village. At most two passes follow it, and a second ends the game.
 pub spec fn Game.decisions_left(self) -> Int {
   claim result >= 0
 
-  choices = match @phase {
-    :choosing_household(_) => 2
-    :choosing_village(_) => 1
-    :building | :over => 0
+  without_building = match @phase {
+    :choosing_household(_) => 4
+    :choosing_village(_) => 3
+    :building => if @side(@turn.other()).has_passed { 1 } else { 2 }
+    :over => 0
   }
 
-  3 * (@side(:you).huts_left + @side(:rival).huts_left) + choices
+  4 * (@side(:you).huts_left + @side(:rival).huts_left) + without_building
 }
 
-// The mover keeps the turn while there's a ring to choose, or if the other player can't build.
+// The mover keeps the turn while there's a ring to choose, or if the other player can't build. A
+// hut ends the game only if nobody can build, whoever has passed before.
 spec fn Game.follows_move_by(self, mover: Player) -> Bool {
   (@turn == mover) == (@offer_count() > 0 or not can_move(@board, @sides, mover.other()))
+    and (@phase is not :over or every player: Player { not can_move(@board, @sides, player) })
 }
 
 // The newest household closes just one village on the first board, and it has fused on the second.
@@ -226,6 +236,43 @@ pub fn Game.choose(edit self, offer: Size) {
     :choosing_village(offers) => @fuse_village(offers.get(offer) else fail Refusal.no_such_offer)
     :building | :over => fail Refusal.not_now
   }
+}
+
+// Passes for the player whose turn it is. That ends the game if the other has passed too, or can't
+// build, since it could otherwise go on forever.
+pub fn Game.pass(edit self) {
+  claim succeeds == ((old @phase) is :building)
+  claim if fails { identical(self, old self) }
+
+  // It changes no cell, no score and nobody's huts.
+  claim identical(@board, old @board)
+  claim every player: Player {
+    score.points(@board, player) == score.points(old @board, player)
+      and @side(player).huts_left == (old self).side(player).huts_left
+      and @side(player).last_move == (old self).side(player).last_move
+  }
+
+  // Only the player whose turn it is passes.
+  claim if succeeds { @side(old @turn).has_passed }
+  claim @side((old @turn).other()) == (old self).side((old @turn).other())
+
+  // The other player is next, unless they've passed too or can't build.
+  claim if succeeds {
+    if @side((old @turn).other()).has_passed or not can_move(@board, @sides, (old @turn).other()) {
+      @phase is :over
+    } else {
+      @phase is :building and @turn == (old @turn).other()
+    }
+  }
+
+  claim if succeeds { @decisions_left() < (old self).decisions_left() }
+
+  if @phase is not :building { fail Refusal.not_now }
+
+  next = @turn.other()
+  is_last = @side(next).has_passed or not can_move(@board, @sides, next)
+  @sides[Int(@turn)].has_passed = true
+  if is_last { @phase = :over } else { @turn = next }
 }
 
 pub fn Game.offer_count(self) -> Size {

@@ -77,6 +77,7 @@ test "a move that closes several rings waits for a choice" {
   :choosing_household(offers) = copy game.phase else panic("nothing was offered")
   expect offers.size == 3 and game.turn == :you and game.board.households.is_empty()
   expect game.build(at(20, 8)) fails :not_now
+  expect game.pass() fails :not_now
   expect game.choose(3) fails :no_such_offer
 
   choice = each(0..3)
@@ -157,6 +158,45 @@ test "a player who is outnumbered everywhere is skipped" {
   var game = your_turn_on(board)
   game.build(0)
   expect game.turn == :you and game.phase is :building
+
+  // Nobody would be left to move.
+  game.pass()
+  expect game.phase is :over and not game.side(:rival).has_passed
+}
+
+test "a player may pass on one turn after another, while the other builds" {
+  passer = each(Player.all)
+  var game = Game.new(passer)
+  for cell in grid.all_cells[..3] {
+    game.pass()
+    expect game.turn == passer.other() and game.phase is :building
+    game.build(cell)
+    expect game.side(passer) == Side { has_passed: true }
+  }
+
+  game.build(at(12, 6))
+  expect not game.side(passer).has_passed
+}
+
+test "two passes in a row end the game, but not if there's a hut between them" {
+  var game = Game.new(each(Player.all))
+  game.pass()
+  game.build(at(0, 0))
+  game.build(at(12, 6))
+  game.pass()
+  expect game.phase is :building
+  game.pass()
+  expect game.phase is :over and game.leader() is none
+  expect game.pass() fails :not_now
+}
+
+test "a player who has passed gets a turn after the other's last hut, and a pass then ends the game" {
+  var game = Game { board: Board.new(), turn: :you, sides: [Side {}, Side { huts_left: 1 }] }
+  game.pass()
+  game.build(at(0, 0))
+  expect game.turn == :you and game.phase is :building
+  game.pass()
+  expect game.phase is :over and game.leader() is none
 }
 
 // The search for rings is exponential in the size of a clump, so `huts_each` is what bounds it.
@@ -236,6 +276,35 @@ test "in whole games, no ring is overlooked, no hut is lost, and no score falls"
   }
 
   expect village_count >= 10
+}
+
+test "a game ends just when everyone who can build has passed since the last hut" {
+  set_time_limit(120s)
+  var rng = random.new(4), endings = Set<Int>()
+  for _ in 0..60 {
+    var game = Game.new(:you), passers = List<Player>()
+    while game.phase is not :over {
+      if game.phase is :building and rng.below(8) == 0 {
+        passers.push(game.turn)
+        game.pass()
+      } else {
+        passers.clear()
+        play_loosely(edit game, edit rng, favorite_spots[Int(game.turn)])
+      }
+
+      if game.offer_count() > 0 { continue }
+      able = Player.all.filter(player => {
+        game.side(player).huts_left > 0
+          and grid.all_cells.any(cell => may_build(game.board, player, cell))
+      })
+
+      expect (game.phase is :over) == able.all(player => passers.has(player))
+    }
+
+    endings.add(passers.size)
+  }
+
+  expect endings == Set.of([0, 1, 2])
 }
 
 // Builds on any hut that can come first, each time, while the other player stands still. Then it
