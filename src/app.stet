@@ -22,7 +22,7 @@ pub fn PlanList.selection(self) -> read Plan? { @plans.get(@selected) }
 
 pub type Page = rules | plain | plans(PlanList) | confirm_quit | confirm_new_game(Skill)
 
-// `spoiled` lasts until you next build or follow a plan.
+// `spoiled` lasts until you next build, pass or follow a plan.
 pub type Following = nothing | plan(Plan) | spoiled
 
 pub type App {
@@ -89,6 +89,11 @@ pub fn App.start_game(edit self, skill: Skill) {
 
 pub fn App.has_begun(self) -> Bool {
   Player.all.any(player => @game.side(player).last_move is not none)
+}
+
+// Unlike `has_begun`, this counts a pass as well as a hut.
+pub fn App.has_any_move(self) -> Bool {
+  @has_begun() or Player.all.any(player => @game.side(player).has_passed)
 }
 
 pub fn App.is_under_way(self) -> Bool { @has_begun() and @game.phase is not :over }
@@ -229,6 +234,33 @@ pub fn App.confirm(edit self) {
 
   @following = if @following is :spoiled { :nothing } else { @following.after_decision(@game) }
   @offer = @following.find_offer(@game) else 0
+}
+
+// Does nothing unless it's your turn to build.
+pub fn App.pass(edit self) {
+  proved require @page is :plain
+
+  // You can pass on any turn of your own, and never for the rival.
+  claim if (old @game).turn == :you and (old @game).phase is :building {
+    @game.side(:you).has_passed and (@game.turn == :rival or @game.phase is :over)
+  } else {
+    identical(self, old self)
+  }
+
+  claim @game.side(:rival) == (old @game).side(:rival)
+
+  // The plain, your huts and the cursor stay as they are, and so does your plan if play goes on.
+  claim identical(@game.board, (old @game).board)
+  claim @game.side(:you).huts_left == (old @game).side(:you).huts_left
+  claim identical(self, App { ..old self, game: @game, refusal: @refusal, following: @following })
+  claim if (old @following) is :plan(_) and @game.phase is not :over {
+    identical(@following, old @following)
+  }
+
+  if not @is_building() { return }
+  @game.pass() catch refusal { panic("your pass was refused: {refusal.name}") }
+  @refusal = none
+  if @following is :spoiled or @game.phase is :over { @following = :nothing }
 }
 
 pub fn App.let_rival_act(edit self) {

@@ -153,3 +153,17 @@ test "a plan is judged only once the rival has chosen its ring" {
   state.let_rival_act()
   expect state.press("").contains("Your turn.") and state.marks() == ([at(6, 2)], [])
 }
+
+test "you go on following your plan after a pass, and another pass clears its spoiling" {
+  var state = following(after_building(three_huts), at(13, 5))
+  screen = state.press(each("s", "ps", "p\ts"))
+  expect screen.contains("The rival is thinking.") and screen.contains("You passed.")
+  expect state.reply().contains("Your turn.")
+  expect state.marks() == ([at(15, 5), at(12, 6), at(14, 6)], [])
+  expect state.cursor == at(15, 5) and state.game.side(:you).huts_left == 37
+
+  _ = state.press("s")
+  expect state.reply(at(14, 6)).contains(spoiled)
+  _ = state.press("s")
+  expect state.reply().contains("Your turn.")
+}

@@ -18,8 +18,10 @@ table possessive(player: Player) -> Str {
   :rival => "The rival's"
 }
 
-// Returns none unless the player's last move closed a ring.
+// Returns none unless the player's last move was a pass, or closed a ring.
 pub fn about_last_move(current: Game, player: Player) -> Text? {
+  if current.side(player).has_passed { return "{name(player)} passed." }
+
   move = try current.side(player).last_move
   points = score.of_household(try move.household)
   village = move.village else return "{name(player)} closed a household: +{points}."

@@ -77,7 +77,7 @@ fn rules_and_menu(edit state: App) {
   })
 
   ui.label(
-    if state.has_begun() { " esc: back to your game   q: quit" } else { " q: quit" },
+    if state.has_any_move() { " esc: back to your game   q: quit" } else { " q: quit" },
     style: dim,
   )
 
@@ -86,7 +86,7 @@ fn rules_and_menu(edit state: App) {
   }
 
   if ui.is_pressed(:escape) or ui.is_pressed(:char('?')) or ui.is_pressed(:enter) {
-    if state.has_begun() { state.turn_to(:plain) } else { state.start_game(state.skill) }
+    if state.has_any_move() { state.turn_to(:plain) } else { state.start_game(state.skill) }
   }
 
   if ui.is_pressed(:char('q')) { ask_to_quit(edit state) }
@@ -123,6 +123,7 @@ fn take_turns(edit state: App) {
 
   if pressed_arrow() is some(arrow) { state.press_arrow(arrow) }
   if is_confirmed() { state.confirm() }
+  if ui.is_pressed(:char('s')) { state.pass() }
   if ui.is_pressed(:escape) { state.stop_following() }
   if state.is_rivals_turn() and ui.every("rival", rival_delay) { state.let_rival_act() }
   if ui.is_pressed(:char('p')) { state.list_plans(:you) }
@@ -133,6 +134,10 @@ fn browse_plans(edit state: App, owner: Player) {
   if is_confirmed() { state.confirm_plan() }
   if ui.is_pressed(:tab) { state.list_plans(owner.other()) }
   if ui.is_pressed(:escape) or ui.is_pressed(:char('p')) { state.turn_to(:plain) }
+  if ui.is_pressed(:char('s')) {
+    state.turn_to(:plain)
+    state.pass()
+  }
 }
 
 fn is_confirmed() -> Bool { ui.is_pressed(:enter) or ui.is_pressed(:char(' ')) }
@@ -163,20 +168,21 @@ fn key_help(state: App) -> Text {
     return " arrows: select   {plan_keys(list.owner)}   esc: close   ?: rules"
   }
 
-  // This one is tighter, to fit in `min_columns`.
-  if state.following is :plan(_) and not state.is_choosing() {
-    return " arrows: move  enter: build  p: plans  esc: unfollow  ?: rules  n: new  q: quit"
+  other_keys = "?: rules   n: new game   q: quit"
+  if state.is_choosing() {
+    return " arrows: another ring   enter: fuse it   {other_keys}"
   }
 
-  actions = if state.is_choosing() {
-    "arrows: another ring   enter: fuse it   "
-  } else if state.game.phase is :over {
-    "arrows: look around   "
+  if state.game.phase is :over { return " arrows: look around   {other_keys}" }
+
+  // These are tighter, to fit in `min_columns`.
+  rest = if state.following is :plan(_) {
+    "esc: unfollow  ?: rules"
   } else {
-    "arrows: move   enter: build   p: plans   "
+    "?: rules  n: new game"
   }
 
-  " {actions}?: rules   n: new game   q: quit"
+  " arrows: move  enter: build  s: pass  p: plans  {rest}  q: quit"
 }
 
 fn draw_plain(edit frame: Frame, state: App) {

@@ -585,7 +585,7 @@ fn any_seat(edit rng: Rng) -> Seat {
 // Waits, resizes the window or presses a key, whether or not the screen listens for it. Returns the
 // key, if there was one.
 fn Seat.do_anything(edit self, edit rng: Rng) -> tui.Event? {
-  keys: List<tui.Key> = "123ynq? ".char_list().map(char => tui.Key.char(char)) + [:enter, :escape]
+  keys: List<tui.Key> = "123ynqs? ".char_list().map(char => tui.Key.char(char)) + [:enter, :escape]
   events = @session.active_events() + keys.map(key => tui.Event.key(key, :plain))
   var sent: tui.Event? = none
   match rng.below(8) {
@@ -1020,4 +1020,105 @@ test "hundreds of plans are all listed, and the last can be followed" {
   expect screen.count("> ") == 1 and not screen.contains("…")
   marks = seat.marks()
   expect seat.press("\r").contains("Your turn.") and seat.marks() == marks
+}
+
+// Passing.
+
+// Returns how many huts you have left, and how many the rival has.
+fn Seat.huts_left(self) -> (Int, Int) {
+  (@state.game.side(:you).huts_left, @state.game.side(:rival).huts_left)
+}
+
+test "you can pass on your first turn and the next, and the panel says so until you build" {
+  var seat = Seat()
+  screen = seat.press("s")
+  expect screen.contains("The rival is thinking.") and screen.contains("You passed.")
+  expect seat.press("s") == screen and seat.huts_left() == (40, 40)
+
+  seat.wait_for_rival()
+  expect seat.panel().has("Your turn.") and seat.panel().has("You passed.")
+  expect seat.huts_left() == (40, 39) and seat.state.cursor == at(13, 5)
+
+  _ = seat.press("s")
+  seat.wait_for_rival()
+  expect seat.huts_left() == (40, 38)
+  expect not seat.build(at(0, 0)).contains("You passed.") and seat.huts_left() == (39, 38)
+}
+
+test "after your pass, the rival moves after its usual pause" {
+  var seat = Seat()
+  _ = seat.build(at(0, 0))
+  seat.wait_for_rival()
+  seat.session.advance(5s)
+  _ = seat.press(each("s", "ps", "p\ts"))
+
+  seat.session.advance(rival_delay - 1ms)
+  expect seat.press("s").contains("The rival is thinking.")
+  seat.session.advance(1ms)
+  expect seat.press("").contains("Your turn.") and seat.huts_left() == (39, 38)
+}
+
+test "s does nothing on the rules page, and on the plain it replaces your news and a refusal" {
+  var seat = Seat(after_building(huts_around([at(13, 5)])))
+  before = seat.press("\r")
+  expect before.contains("That ground is taken.") and before.contains("You closed a household")
+  rules = seat.press("?")
+  expect seat.press("s") == rules and seat.press(escape) == before
+
+  screen = seat.press("s")
+  expect screen.contains("You passed.") and not screen.contains("You closed")
+  seat.wait_for_rival()
+  expect seat.panel().has("Your turn.") and score.total(seat.state.game.board, :you) == 7
+}
+
+test "s does nothing unless it's your turn to build" {
+  var seat = Seat(
+    each(
+      Game.new(:rival),
+      after_rival_builds(marked(two_yards, 'o') + [at(2, 2)]),
+      until_a_choice(marked(two_yards, 'o') + [at(2, 2)]) else panic("nothing was offered"),
+      seat_choosing_a_village().state.game,
+      finished_with([at(3, 5)], [at(21, 5)]),
+    )
+  )
+  before = copy seat.state.game
+  screen = seat.press("")
+  expect seat.press("s") == screen and seat.state.game == before and seat.state.refusal is none
+}
+
+test "reading the rules doesn't undo a pass before the first hut" {
+  var seat = Seat()
+  before = seat.press("ks")
+  expect seat.press("?").contains("back to your game")
+  expect seat.press(each(escape, "?", "\r")) == before
+}
+
+test "a game with only a pass doesn't count, and is left without a question" {
+  var seat = Seat()
+  screen = seat.press("sn3")
+  expect screen.contains("Rival (ruthless)") and screen.contains("Your turn.")
+  expect not screen.contains("You passed.")
+  _ = seat.press("sq")
+  expect seat.session.has_quit()
+}
+
+test "the help line offers s wherever it offers to build, and isn't cut off" {
+  var seat = Seat(after_building(three_huts))
+  (keys, can_build) = each(("", true), ("s", true), ("p\r", true), ("p\rs", true), ("p", false))
+  help = copy seat.press(keys).lines()[23]
+  expect ["enter: build", "s: pass", "q: quit"].all(words => help.contains(words) == can_build)
+}
+
+test "your pass ends the game if the rival has no huts, and you stop following your plan" {
+  var current = after_building(three_huts)
+  while current.side(:rival).huts_left > 0 {
+    current.pass()
+    current.build(reply_clear_of(three_huts, current) else panic("the rival has no room"))
+  }
+
+  var seat = Seat(current)
+  expect seat.press("p\r").contains("esc: unfollow")
+  screen = seat.press("s")
+  expect screen.contains("Game over. It's a tie.") and screen.contains("You passed.")
+  expect screen.contains("arrows: look around") and seat.marks() == ([], [])
 }
