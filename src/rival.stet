@@ -41,7 +41,7 @@ const yard_shapes: List<List<Direction>> = [
 ]
 
 // Returns the household that this shape would make on an empty plain, or none if it doesn't fit.
-fn plan_at(cell: Cell, shape: [Direction]) -> Household? {
+fn ring_at(cell: Cell, shape: [Direction]) -> Household? {
   var yard: List<Cell> = [cell], board = Board.new()
   for direction in shape { yard.push(try grid.step(cell, direction)) }
   for inner in yard {
@@ -55,8 +55,8 @@ fn plan_at(cell: Cell, shape: [Direction]) -> Household? {
   rings.households_closed_by(board, :rival, hut)[0]
 }
 
-const plans: List<Household> =
-  grid.all_cells.flat_map(cell => yard_shapes.filter_map(shape => plan_at(cell, shape)))
+const compact_rings: List<Household> =
+  grid.all_cells.flat_map(cell => yard_shapes.filter_map(shape => ring_at(cell, shape)))
 
 // Returns the points for a household, and for the village that it would close or lead toward.
 // `spare_huts` is how many its owner would have left.
@@ -90,15 +90,15 @@ fn prospects(current: Game, player: Player, skill: Skill) -> Prospects {
   board = current.board
   is_allowed = grid.all_cells.map(cell => game.may_build(board, player, cell))
   var best = [0.0; cell_count], sum = [0.0; cell_count], as_yard = [0.0; cell_count]
-  for plan in plans {
-    if not plan.huts().all(cell => board.is_open(cell) or board.has_loose_hut(player, cell)) {
+  for ring in compact_rings {
+    if not ring.huts().all(cell => board.is_open(cell) or board.has_loose_hut(player, cell)) {
       continue
     }
 
-    missing = plan.huts().filter(cell => board.is_open(cell))
+    missing = ring.huts().filter(cell => board.is_open(cell))
     spare_huts = current.side(player).huts_left - missing.size
     if spare_huts < 0 { continue }
-    household = Household.around(player, plan.huts(), cell => board.is_open(cell)) else continue
+    household = Household.around(player, ring.huts(), cell => board.is_open(cell)) else continue
 
     promise = worth(board, household, spare_huts, skill) * missing_hut_discount.powi(missing.size)
       * outnumbered_discount.powi(missing.count(cell => not is_allowed[cell]))
