@@ -1,7 +1,10 @@
-// Following a plan, against a rival whose moves the test picks. Only this module's tests can do
-// that.
+// Following a plan and passing, against a rival whose moves or skill the test picks in the middle
+// of a game. Only this module's tests can do that.
 import extra/term_ui as ui
-import ./helpers { after_both_build, after_building, at, five_huts, huts_around, three_huts }
+import ./helpers {
+  after_both_build, after_building, after_only_rival_builds, at, five_huts, huts_around,
+  six_households, three_huts,
+}
 import ./score
 import ./view
 
@@ -166,4 +169,23 @@ test "you go on following your plan after a pass, and another pass clears its sp
   expect state.reply(at(14, 6)).contains(spoiled)
   _ = state.press("s")
   expect state.reply().contains("Your turn.")
+}
+
+test "every rival holds back its last four huts, for as long as neither player has a plan" {
+  var state = App.new(after_only_rival_builds(six_households), 1)
+  state.turn_to(:plain)
+  state.skill = each(Skill.all)
+  last_huts_line = copy state.build(at(12, 6)).lines()[21]
+  state.let_rival_act()
+
+  screen = state.press("")
+  expect screen.contains("The rival passed.") and screen.contains("Your turn.")
+  expect score.total(state.game.board, :rival) == 42 and state.game.side(:rival).huts_left == 4
+  expect last_huts_line.contains("(▲)") and screen.lines()[21] == last_huts_line
+
+  (cell, passes, huts_left) = each((at(14, 6), false, 3), (at(12, 10), true, 4))
+  expect state.build(cell).contains("The rival passed.")
+  state.let_rival_act()
+  expect state.press("").contains("The rival passed.") == passes and state.is_building()
+  expect state.game.side(:rival).huts_left == huts_left
 }

@@ -54,6 +54,17 @@ pub fn after_rival_builds(cells: [Cell]) -> Game {
   current
 }
 
+// Returns a game in which the rival has built on these cells, and you've passed at every turn.
+pub fn after_only_rival_builds(cells: [Cell]) -> Game {
+  var current = Game.new(:you)
+  for cell in cells {
+    current.pass()
+    current.build(cell)
+  }
+
+  current
+}
+
 // Returns the last cell on which the rival can build without touching any of these.
 pub fn reply_clear_of(cells: [Cell], current: Game) -> Cell? {
   grid.all_cells.last_where(reply => {
@@ -87,3 +98,13 @@ pub fn after_both_build(yours: [Cell], rivals: [Cell]) -> Game {
 // These are on the ring of six around (13, 5).
 pub const three_huts: List<Cell> = [at(11, 5), at(12, 4), at(14, 4)]
 pub const five_huts: List<Cell> = three_huts + [at(15, 5), at(14, 6)]
+
+// These come one household after another, and make no village.
+pub const six_households: List<Cell> = [
+  at(3, 1),
+  at(9, 1),
+  at(15, 1),
+  at(21, 1),
+  at(3, 9),
+  at(21, 9),
+].flat_map(yard => huts_around([yard]))

@@ -7,6 +7,7 @@ import ./board { Board }
 import ./game { Game }
 import ./grid { Cell, Direction, cell_count }
 import ./pieces { Household, Player }
+import ./plans
 import ./rings
 import ./score
 
@@ -25,6 +26,9 @@ const outnumbered_discount = 0.4
 
 // How much the other rings through a cell count, beside the best one.
 const fallback_weight = 0.05
+
+// With more huts left than this, it never passes.
+const most_huts_held_back = 4
 
 // Each shape is a yard: one cell, and the cells in these directions from it.
 const yard_shapes: List<List<Direction>> = [
@@ -133,6 +137,16 @@ fn best_cell(current: Game, skill: Skill, edit rng: Rng) -> Cell {
   (rated.max_by(((_, value)) => value) else panic("a player who can't build is skipped")).0
 }
 
+fn wants_to_pass(current: Game) -> Bool {
+  current.side(current.turn).huts_left <= most_huts_held_back
+    and not has_plan(current, current.turn)
+    and not has_plan(current, current.turn.other())
+}
+
+fn has_plan(current: Game, player: Player) -> Bool {
+  not plans.all(current.board, player, current.side(player).huts_left).is_empty()
+}
+
 // Makes the next decision for the player whose turn it is.
 pub fn act(edit current: Game, skill: Skill, edit rng: Rng) {
   require current.phase is not :over
@@ -141,6 +155,18 @@ pub fn act(edit current: Game, skill: Skill, edit rng: Rng) {
   claim succeeds and current.decisions_left() < (old current).decisions_left()
   claim current.side((old current.turn).other()).huts_left
     == (old current).side((old current.turn).other()).huts_left
+
+  // It passes just when it has at most four huts left and neither player has a plan.
+  claim if (old current.phase) is :building {
+    current.side(old current.turn).has_passed
+      == ((old current).side(old current.turn).huts_left <= 4 and every player: Player {
+        plans.all((old current).board, player, (old current).side(player).huts_left).is_empty()
+      })
+  }
+
+  // It never passes for its opponent.
+  claim current.side((old current.turn).other()).has_passed
+    == (old current).side((old current.turn).other()).has_passed
 
   // No village on offer scores more than the one that it takes.
   claim if (old current.phase) is :choosing_village(offers) {
@@ -161,6 +187,8 @@ pub fn act(edit current: Game, skill: Skill, edit rng: Rng) {
 
   if choice is some(offer) {
     current.choose(offer)
+  } else if wants_to_pass(current) {
+    current.pass()
   } else {
     current.build(best_cell(current, skill, edit rng))
   }

@@ -1,4 +1,6 @@
-import ./helpers { after_rival_builds, at, huts_around, marked }
+import ./helpers {
+  after_only_rival_builds, after_rival_builds, at, huts_around, marked, six_households,
+}
 
 test "it closes a ring that lacks one hut" {
   huts = huts_around([at(5, 3)])
@@ -43,6 +45,41 @@ test "it takes the village that scores most" {
   expect current.offer_count() == 3  // Two are worth 66.
   act(edit current, each(Skill.all), edit rng)
   expect score.total(current.board, :rival) == 28 + 90
+}
+
+// Returns how many huts each of a player's plans lacks, and its points.
+fn plans_of(current: Game, player: Player) -> List<(Int, Int)> {
+  plans.all(current.board, player, current.side(player).huts_left)
+    .map(plan => (Int(plan.missing.size), plan.outcome.points))
+}
+
+const all_but_five_huts =
+  six_households[..30] + [at(0, 6), at(24, 6), at(10, 10), at(16, 10), at(24, 10)]
+
+test "with five huts left it builds, though neither player has a plan" {
+  var current = after_only_rival_builds(all_but_five_huts), rng = random.new(1)
+  current.build(at(12, 6))
+  expect Player.all.all(player => plans_of(current, player).is_empty())
+  act(edit current, each(Skill.all), edit rng)
+  expect current.side(:rival).huts_left == 4 and not current.side(:rival).has_passed
+}
+
+test "with four huts left it builds if it has a plan, though you have none" {
+  var current = after_only_rival_builds(all_but_five_huts + [at(18, 10)]), rng = random.new(1)
+  current.build(at(12, 6))
+  expect plans_of(current, :rival) == [(4, 7)] and plans_of(current, :you).is_empty()
+  act(edit current, each(Skill.all), edit rng)
+  expect current.side(:rival).huts_left == 3 and not current.side(:rival).has_passed
+}
+
+test "your plan keeps it building, even if that lacks more huts than the rival has" {
+  var current = after_only_rival_builds(six_households + [at(0, 6), at(24, 6)]), rng = random.new(1)
+  current.build(at(12, 6))
+  current.pass()
+  current.build(at(14, 6))
+  expect plans_of(current, :you) == [(4, 7), (4, 7)] and plans_of(current, :rival).is_empty()
+  act(edit current, each(Skill.all), edit rng)
+  expect current.side(:rival).huts_left == 1
 }
 
 fn play_out(yours: Skill, rivals: Skill, seed: Int) -> Game {

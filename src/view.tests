@@ -3,8 +3,8 @@ import random { Rng }
 import ./game { Game }
 import ./grid { Cell }
 import ./helpers {
-  after_both_build, after_building, after_rival_builds, at, five_huts, huts_around, marked,
-  reply_clear_of, three_huts,
+  after_both_build, after_building, after_only_rival_builds, after_rival_builds, at, five_huts,
+  huts_around, marked, reply_clear_of, six_households, three_huts,
 }
 import ./plans
 
@@ -791,7 +791,8 @@ test "a whole game on the screen is against the rival that you picked, and hides
       _ = seat.press("j\r")
     } else {
       rival.act(edit twin, :keen, edit your_rng)
-      _ = seat.build((twin.side(:you).last_move else panic("you haven't moved")).cell)
+      last_hut = (twin.side(:you).last_move else panic("you haven't moved")).cell
+      _ = if twin.side(:you).has_passed { seat.press("s") } else { seat.build(last_hut) }
     }
 
     expect not seat.press("").contains("…") and seat.state.game == twin
@@ -953,6 +954,13 @@ test "in whole games, plans change nothing, and one is followed for as long as i
       } else {
         var tried = copy twin
         rival.act(edit tried, :gentle, edit rng)
+        if tried.side(:you).has_passed {
+          twin.pass()
+          _ = seat.press("s")
+          expect seat.state.game == twin and followed is not :plan(_)
+          continue
+        }
+
         elsewhere = (tried.side(:you).last_move else panic("you haven't moved")).cell
         var wanted = seat.marks().0 + [elsewhere]
         if followed is :plan(plan) and rng.below(3) == 0 {
@@ -1121,4 +1129,43 @@ test "your pass ends the game if the rival has no huts, and you stop following y
   screen = seat.press("s")
   expect screen.contains("Game over. It's a tie.") and screen.contains("You passed.")
   expect screen.contains("arrows: look around") and seat.marks() == ([], [])
+}
+
+test "the rival passes after its usual pause, and that replaces the news of its household" {
+  var seat = Seat(after_only_rival_builds(six_households))
+  screen = seat.build(at(12, 6))
+  expect screen.contains("The rival is thinking.") and screen.contains("The rival closed")
+
+  seat.session.advance(rival_delay)
+  expect seat.panel().has("The rival passed.") and seat.panel().has("Your turn.")
+  expect not seat.press("").contains("The rival closed")
+}
+
+test "the game ends when you both pass, in either order" {
+  var seat = Seat(after_only_rival_builds(six_households))
+  for keys in each(["s", ""], ["\r", "s"]) {
+    _ = seat.press(keys)
+    seat.wait_for_rival()
+  }
+
+  panel = seat.panel()
+  expect panel.has("Game over. The rival wins.")
+  expect panel.has("You passed.") and panel.has("The rival passed.")
+  expect Player.all.map(player => score.total(seat.state.game.board, player)) == [0, 42]
+}
+
+test "the rival's pass ends the game if you have no huts" {
+  var current = after_only_rival_builds(six_households)
+  while current.side(:you).huts_left > 0 {
+    if current.turn == :rival { current.pass() }
+    cell = grid.all_cells.first_where(open => game.may_build(current.board, :you, open))
+    current.build(cell else panic("you have no room"))
+  }
+
+  var seat = Seat(current)
+  expect seat.panel().has("The rival is thinking.")
+  seat.session.advance(rival_delay)
+  screen = seat.press("")
+  expect screen.contains("Game over.") and screen.contains("The rival passed.")
+  expect seat.huts_left() == (0, 4)
 }
