@@ -182,6 +182,10 @@ pub fn Game.build(edit self, cell: Cell) {
 
   claim @side((old @turn).other()).huts_left == (old self).side((old @turn).other()).huts_left
 
+  // A pass stands until that player next builds.
+  claim if succeeds { not @side(old @turn).has_passed }
+  claim @side((old @turn).other()).has_passed == (old self).side((old @turn).other()).has_passed
+
   claim if succeeds { @decisions_left() < (old self).decisions_left() }
   claim if succeeds { @follows_move_by(old @turn) }
 
@@ -218,6 +222,10 @@ pub fn Game.choose(edit self, offer: Size) {
   claim if fails { identical(self, old self) }
   claim every cell: Cell { @board.hut_owner(cell) == (old @board).hut_owner(cell) }
   claim every player: Player { @side(player).huts_left == (old self).side(player).huts_left }
+  claim every player: Player {
+    @side(player).has_passed == (old self).side(player).has_passed
+  }
+
   claim if succeeds { @decisions_left() < (old self).decisions_left() }
   claim if succeeds { @follows_move_by(old @turn) }
 
