@@ -28,7 +28,7 @@ const outnumbered_discount = 0.4
 const fallback_weight = 0.05
 
 // With more huts left than this, it never passes.
-const most_huts_held_back = 4
+pub const most_huts_held_back = 4
 
 // Each shape is a yard: one cell, and the cells in these directions from it.
 const yard_shapes: List<List<Direction>> = [

@@ -1094,6 +1094,14 @@ test "s does nothing unless it's your turn to build" {
   expect seat.press("s") == screen and seat.state.game == before and seat.state.refusal is none
 }
 
+test "the rules explain passing, and how it ends a game" {
+  var seat = Seat()
+  rules = seat.press("?").words().list().join(" ")
+  expect rules.contains("Press s to pass") and not rules.contains("…")
+  expect rules.contains("The rival passes if it has at most 4 huts left and nobody has a plan.")
+  expect rules.contains("The game ends once each of you has just passed or can't build.")
+}
+
 test "reading the rules doesn't undo a pass before the first hut" {
   var seat = Seat()
   before = seat.press("ks")
