@@ -35,6 +35,9 @@ fn main() {
   wait_for(terminal, edit screen, "(▲)", times: 2)  // One is in the legend.
   terminal.add("p\t".bytes)
   wait_for(terminal, edit screen, "The rival has no plans.")
+  terminal.add("s".bytes)
+  wait_for(terminal, edit screen, "You passed.")
+  wait_for(terminal, edit screen, "38 huts left")
   terminal.add("qy".bytes)
 
   // Read to the end, since it can't end while the terminal's buffer is full.
