@@ -13,6 +13,7 @@ ruthless rival.
 |-|-|
 | Arrows, or h j k l | Moves the cursor, or picks among the rings on offer or the plans |
 | Enter or Space | Builds a hut, fuses the ring that you picked, or follows or blocks a plan |
+| s | Passes when it's your turn to build, closing any list of plans |
 | p | Lists your plans when it's your turn to build, or closes that list |
 | Tab | Switches the list between your plans and the rival's |
 | Esc | Closes the list of plans. On the plain, it stops following your plan |
@@ -34,7 +35,10 @@ ruthless rival.
 - Lanes (`:`) join neighboring households that are in no village. They have their owner's color.
 - A piece joins only one ring, and nobody builds on a yard or a green. If a move closes several
   rings, its player chooses one from a list that has the most points first.
-- The game ends when neither player can build, and the higher score wins.
+- You may **pass** instead of building, even on one turn after another. Each rival passes when it has
+  at most four huts left and neither of you has a plan (see below). It decides afresh at each turn.
+- The game ends when neither player can build, when both pass in a row, or when one passes and the
+  other can't build. The higher score wins, and leftover huts score nothing.
 
 ## Plans
 A **plan** is a household that a player could close if the other stood still. They have enough huts
@@ -46,13 +50,14 @@ village. Its points are the household's, plus those of the best village that it 
   missing huts, then most points. The plain highlights the selected one. A missing hut is `○` if it
   can come first, and `◌` if it has to wait.
 - Enter on your plan **follows** it, and its marks stay on the plain. Build on any `○` each turn to
-  close it. You may still build elsewhere. The panel says so if either player's move spoils it.
+  close it. You may still pass or build elsewhere. The panel says so if either player spoils it.
 - Enter on the rival's plan puts the cursor on the first of its missing huts where you may build, so
   that you can **block** it.
 - Where one hut of yours could close a village, the panel says the most that the move can score.
 
 The list is never cut. A few thousand plans take under a tenth of a second. The most that we could
-arrange, about 460,000 through a horseshoe two huts thick, take 2 seconds and 800 MB.
+arrange, about 460,000 through a horseshoe two huts thick, take 2 seconds and 800 MB. A rival with
+at most four huts and no plan makes the same search of yours, to decide whether to pass.
 
 ## What's proved
 Rings:
@@ -78,14 +83,24 @@ Moves and scores:
   no other hut appears, vanishes or changes hands. A move that's refused changes nothing.
 - A ring that has fused stays as it is. The scores are as above, neither ever falls, and the leader
   is the player with more points. A village is worth more than three times its households.
-- The players alternate, and only one who can't build is skipped. The game is over just when neither
-  can build, which comes after a limited number of decisions.
+- The players alternate, and only one who can't build is skipped. A hut ends the game just when
+  neither can then build. Every game ends after a limited number of decisions, counting passes.
 - The rival's moves are never refused. Offered several villages, it takes the one that scores most.
 - Confirming builds at the cursor or fuses the selected offer, and never makes the rival's move.
 - A new game replaces an unfinished one only while you're being asked about it. That it takes a y,
   that q asks too, and that a game counts as unfinished from its first hut are only tested.
 - Nobody moves while the rules or a question are up. Going there and back leaves the game, the cursor,
   the selected offer and who goes first next time as they were.
+
+Passing:
+- A pass changes no cell, no score and neither player's huts left.
+- Only the player whose turn it is can pass. They always can, unless they have a ring to choose or
+  the game is over.
+- A pass ends the game just when the other player can't build, or has passed since they last built.
+  Otherwise it's that player's turn.
+- Your pass keeps the cursor, and keeps the plan that you follow unless it ends the game.
+- On its turn to build, the rival passes just when it has at most four huts left and both lists of
+  plans are empty.
 
 Plans:
 - Every ring of a player's loose huts and open cells that surrounds open ground, and lacks few enough
@@ -110,6 +125,8 @@ They take the grid's steps and distances as given, and stop short of the screen 
   nothing is offered twice.
 - Whole random games check that no ring of huts or of households is left standing, and that each
   player's huts add up to 40.
+- Random games with passes check that a game ends just when everyone who can build has passed since
+  the last hut.
 - Plans, their points and their `○` are compared with a slow model that builds huts in every order.
   In random games, plans of both players are played out on random `○`, and have to close their ring
   and score just their points.
@@ -124,4 +141,5 @@ They take the grid's steps and distances as given, and stop short of the screen 
 - The grid's distances are compared with walks between every two cells.
 - Examples cover how well the rival plays, who goes first, the keys, both questions, Ctrl-C, where
   following and blocking put the cursor, the lanes' colors and the note about closing a village.
-  They also cover the screen, including that the right winner is named and that the panel fits.
+  They also cover the screen, including the news of a pass, that the right winner is named and that
+  the panel fits.
