@@ -60,6 +60,12 @@ arrange, about 460,000 through a horseshoe two huts thick, take 2 seconds and 80
 at most four huts and no plan makes the same search of yours, to decide whether to pass.
 
 ## What's proved
+The rules below rely on three things that are only tested:
+- What each key does, and what the screen shows.
+- Where a village's boundary runs and which cells are its green. That decides whether a ring of
+  households is a village at all, and part of what it scores, in a plan too.
+- The grid's steps and distances.
+
 Rings:
 - A household's huts form one closed ring, in which each touches exactly two others. A village has
   three or more different households, each a neighbor of the next. Reach is 2, 3 or 4 as above.
@@ -67,16 +73,15 @@ Rings:
   pieces.
 - Every household and village has some empty ground that its boundary cuts off from the edge of the
   plain, and that ground stays empty. No other ground becomes a yard or a green, and neither counts
-  a cell twice. That a village's boundary follows its fences and lanes is only tested.
+  a cell twice.
 - No closed ring of huts around empty ground is ever overlooked: while one stands, it's on offer.
 - When a household fuses, every ring of households through it is found, with each green that it
-  can have. Working out a ring's green, and so whether it has one, is only tested.
+  can have.
 - A ring fuses without asking only if it's the only one. Otherwise any ring on offer can be chosen,
   its pieces are still loose and its ground is still open, and it's the one that fuses.
-- The rings that a move closes are ranked by most points, and then by fewest pieces. That the screen
-  lists them in that order is only tested.
-- A fence or a yard counts as in a village just when its household is a member of one. Showing that
-  on the plain and in the panel is only tested.
+- The rings that a move closes are ranked by most points, and then by fewest pieces. That they're then
+  offered in that order, and each just once, is only tested.
+- A fence or a yard counts as in a village just when its household is a member of one.
 
 Moves and scores:
 - A hut is accepted just where the rules above allow it. It takes one from its builder's supply, and
@@ -86,11 +91,13 @@ Moves and scores:
 - The players alternate, and only one who can't build is skipped. A hut ends the game just when
   neither can then build. Every game ends after a limited number of decisions, counting passes.
 - The rival's moves are never refused. Offered several villages, it takes the one that scores most.
-- Confirming builds at the cursor or fuses the selected offer, and never makes the rival's move.
-- A new game replaces an unfinished one only while you're being asked about it. That it takes a y,
-  that q asks too, and that a game counts as unfinished from its first hut are only tested.
+- Your hut goes at the cursor, and the ring that fuses is the one that you selected. You can never
+  make the rival's move.
+- A new game replaces an unfinished one only while you're being asked about it. It's only tested
+  that the answer has to be y, that q asks too, and that a game is unfinished from its first hut.
 - Nobody moves while the rules or a question are up. Going there and back leaves the game, the cursor,
-  the selected offer and who goes first next time as they were.
+  the selected offer and who goes first next time as they were. That isn't proved of leaving the rules
+  before anyone has built or passed, where a bug puts the cursor back in the middle (see REVIEWS.md).
 
 Passing:
 - A pass changes no cell, no score and neither player's huts left.
@@ -103,21 +110,20 @@ Passing:
   plans are empty.
 
 Plans:
-- Every ring of a player's loose huts and open cells that surrounds open ground, and lacks few enough
-  huts, is found. It's left off the list only if it lacks five or six and closes no village, or if no
-  order to build it in was found. That the search for an order is right is only tested.
+- Every plan is listed, provided that an order to build its missing huts is found. That one is found
+  whenever there is one is only tested. The rival's decision to pass relies on that too.
 - No ring is listed twice, none lacks more huts than is allowed or than its player has left, and the
   list is in the order above. While it's up, it's the list for the game as it stands.
-- A hut on a `○` is accepted, and closes no ring unless it's the plan's last. That holds for the plan
-  that you follow too, after every complete move. That the rest can then be built is only tested.
+- A plan's owner may build on any of its `○`, and that closes no ring unless it's the plan's last hut.
+  That holds for the plan that you follow too, after every complete move. That the rest can then be
+  built is only tested.
 - A listed plan's points are its household's, plus those of the first village on offer once that
   household has fused. That playing it out scores just those points is only tested.
 - Listing, selecting, following, blocking or dropping a plan changes nothing in the game, nor the
-  rival's luck.
+  rival's random choices.
 
-The proofs are about calls that return. They don't show that the searches for rings finish in good
-time, or that nothing panics: indexes, arithmetic and a few preconditions are checked as it runs.
-They take the grid's steps and distances as given, and stop short of the screen and the keys.
+The proofs don't show that the searches for rings finish in good time, or that the program never hits
+an internal error. Indexes, arithmetic and a few other conditions are checked as it runs.
 
 ## What's only tested
 - Lanes, greens and the list of villages are compared with a slow model that shares no rule with the
