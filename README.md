@@ -110,8 +110,8 @@ Passing:
   plans are empty.
 
 Plans:
-- Every plan is listed, provided that an order to build its missing huts is found. That one is found
-  whenever there is one is only tested. The rival's decision to pass relies on that too.
+- Every plan is listed, as long as the program finds an order in which to build its missing huts.
+  Finding that order is only tested, and the rival's decision to pass relies on it too.
 - No ring is listed twice, none lacks more huts than is allowed or than its player has left, and the
   list is in the order above. While it's up, it's the list for the game as it stands.
 - A plan's owner may build on any of its `○`, and that closes no ring unless it's the plan's last hut.
