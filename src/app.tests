@@ -189,3 +189,72 @@ test "every rival holds back its last four huts, for as long as neither player h
   expect state.press("").contains("The rival passed.") == passes and state.is_building()
   expect state.game.side(:rival).huts_left == huts_left
 }
+
+const end_by_passing = "Pass and end the game?"
+
+// The rival builds on these cells. You build on yours and then pass, and nothing is asked.
+fn after_passing(rivals: [Cell], yours: [Cell] = []) -> App {
+  var state = App.new(Game.new(:you), 1)
+  state.turn_to(:plain)
+  for move, cell in rivals {
+    screen = if move < yours.size { state.build(yours[move]) } else { state.press("s") }
+    expect not screen.contains(end_by_passing)
+    _ = state.reply(cell)
+  }
+
+  state
+}
+
+fn App.scores(self) -> List<Int> { Player.all.map(player => score.total(@game.board, player)) }
+
+test "s asks first if the rival would pass in reply" {
+  var state = after_passing(six_households)
+  state.skill = each(Skill.all)
+  expect state.press("s").contains(end_by_passing)
+  expect state.press("y").contains("The rival is thinking.")
+
+  state.let_rival_act()
+  screen = state.press("")
+  expect screen.contains("The rival passed.") and screen.contains("Game over. The rival wins.")
+}
+
+test "s asks first if the rival has just passed, and no pass is made until you answer y" {
+  var state = after_passing(six_households)
+  expect state.press("s").contains(end_by_passing)
+  expect state.press("n").contains("Your turn.")
+  _ = state.build(at(12, 6))
+  state.let_rival_act()
+
+  asked = state.press("s")
+  expect asked.contains(end_by_passing)
+  for key in ["s", "\r", " ", "q", "p"] { expect state.press(key) == asked }
+
+  screen = state.press(escape)
+  expect screen.contains("Your turn.") and screen.contains("The rival passed.")
+  expect not screen.contains("You passed.") and state.cursor == at(12, 6)
+  expect state.press("sy").contains("Game over.") and state.scores() == [0, 42]
+  expect state.game.side(:you).huts_left == 39
+}
+
+test "s closes the list of plans and asks if the rival can't build, and you keep your plan" {
+  rivals = six_households + [at(0, 6), at(24, 6), at(10, 10), at(16, 10)]
+  var state = after_passing(rivals, yours: [at(11, 5), at(13, 5), at(14, 6)])
+  expect state.press("p").contains("> 3 more: +7")
+  screen = state.press("\rps")
+  expect screen.contains(end_by_passing) and not screen.contains("Your plans")
+
+  expect state.press(escape).contains("esc: unfollow") and state.cursor == at(10, 6)
+  expect state.marks() == ([at(10, 6), at(11, 7), at(13, 7)], [])
+  expect state.press("sy").contains("Game over.") and state.scores() == [0, 42]
+}
+
+test "s asks nothing if the rival has four huts left and a plan" {
+  loose = [at(0, 6), at(24, 6), at(10, 10), at(16, 10), at(18, 10), at(24, 10)]
+  var state = after_passing(six_households[..30] + loose)
+  expect plans.all(state.game.board, :rival, 4).size == 1
+  screen = state.press("s")
+  expect screen.contains("The rival is thinking.") and not screen.contains(end_by_passing)
+
+  state.let_rival_act()
+  expect state.game.side(:rival).huts_left == 3
+}
