@@ -61,6 +61,16 @@ pub type App {
     }
   }
 
+  // Unless a question is up, your pass never ends the game, at once or by the rival's pass in
+  // reply.
+  claim every method {
+    if (old self).is_building() and (old @page) is :rules | :plain | :plans(_) {
+      not @game.side(:you).has_passed
+        or @is_building()
+        or (@is_rivals_turn() and not rival.holds_back(@game))
+    }
+  }
+
   // Nothing changes behind the rules, a list of plans or a question.
   claim every method {
     if @page is not :plain { identical(self, App { ..old self, page: @page }) }

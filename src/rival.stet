@@ -137,6 +137,13 @@ fn best_cell(current: Game, skill: Skill, edit rng: Rng) -> Cell {
   (rated.max_by(((_, value)) => value) else panic("a player who can't build is skipped")).0
 }
 
+// The player whose turn it is has at most four huts left, and neither player has a plan.
+pub spec fn holds_back(current: Game) -> Bool {
+  current.side(current.turn).huts_left <= 4 and every player: Player {
+    plans.all(current.board, player, current.side(player).huts_left).is_empty()
+  }
+}
+
 fn wants_to_pass(current: Game) -> Bool {
   current.side(current.turn).huts_left <= most_huts_held_back
     and not has_plan(current, current.turn)
@@ -158,10 +165,7 @@ pub fn act(edit current: Game, skill: Skill, edit rng: Rng) {
 
   // It passes just when it has at most four huts left and neither player has a plan.
   claim if (old current.phase) is :building {
-    current.side(old current.turn).has_passed
-      == ((old current).side(old current.turn).huts_left <= 4 and every player: Player {
-        plans.all((old current).board, player, (old current).side(player).huts_left).is_empty()
-      })
+    current.side(old current.turn).has_passed == holds_back(old current)
   }
 
   // It never passes for its opponent.

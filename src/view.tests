@@ -1177,3 +1177,72 @@ test "the rival's pass ends the game if you have no huts" {
   expect screen.contains("Game over.") and screen.contains("The rival passed.")
   expect seat.huts_left() == (0, 4)
 }
+
+const end_by_passing = "Pass and end the game?"
+
+// Returns one of your last turns to build, in a game in which you often pass.
+fn near_the_end(edit rng: Rng) -> Game {
+  var current = after_only_rival_builds(six_households.first_items(6 * (3 + rng.below(4))))
+  var turns = List<Game>()
+  while current.phase is not :over {
+    is_yours = current.turn == :you and current.phase is :building
+    if is_yours { turns.push(current) }
+    if is_yours and rng.below(2) == 0 {
+      current.pass()
+    } else {
+      rival.act(edit current, :gentle, edit rng)
+    }
+  }
+
+  rng.choice(turns.last_items(4)) else panic("you had the first turn")
+}
+
+type Sequel = more_huts | rival_had_passed | rival_cant_build | rival_passes_too
+
+// Plays out your pass and the rival's reply.
+fn sequel_of_pass(before: Game) -> Sequel {
+  var after = copy before, rng = random.new(1)
+  after.pass()
+  if after.phase is :over {
+    return if after.side(:rival).has_passed { :rival_had_passed } else { :rival_cant_build }
+  }
+
+  rival.act(edit after, :keen, edit rng)
+  if after.board == before.board { :rival_passes_too } else { :more_huts }
+}
+
+test "s asks just when no more huts would be built, and only y then makes the pass" {
+  set_time_limit(120s)
+  var rng = random.new(3), passes = List<Sequel>()
+  for _ in 0..60 {
+    var seat = Seat(near_the_end(edit rng))
+    for _ in 0..80 {
+      if seat.session.has_quit() or not seat.state.is_under_way() { break }
+      before = copy seat.state
+      screen = seat.press("")
+      was_asked = screen.contains(end_by_passing)
+      sent = seat.do_anything(edit rng)
+      is_asked = seat.press("").contains(end_by_passing)
+      if not before.is_building() {
+        expect not is_asked
+        continue
+      }
+
+      pressed_s = sent is some(:key(:char('s'), :plain))
+        and before.page is :plain | :plans(_)
+        and not screen.contains("Enlarge")
+      said_yes = sent is some(:key(:char('y'), :plain)) and was_asked
+      has_passed = seat.state.game.side(:you).has_passed and not seat.state.is_building()
+      if not pressed_s and not said_yes {
+        expect not has_passed and (was_asked or not is_asked)
+        continue
+      }
+
+      sequel = sequel_of_pass(before.game)
+      expect is_asked == (pressed_s and sequel != :more_huts) and has_passed != is_asked
+      if has_passed { passes.push(sequel) }
+    }
+  }
+
+  expect Sequel.all.all(sequel => passes.count(seen => seen == sequel) >= 3)
+}
