@@ -1,10 +1,7 @@
 # Notes
 
 ## Open questions
-- When should passing end the game? "Let either player pass" doesn't say, and as written both players
-  could pass forever, or the rival alone once you're out of huts. Rule 6 says that every game ends, so
-  a pass ends it at once if the other player has just passed, or can't build. That's so even if you
-  have many huts left, and nothing is asked first.
+None.
 
 ## Rules that must always hold
 1. A hut is in at most one household, and a household is in at most one village.
@@ -23,6 +20,7 @@
 11. Listing or following plans never changes the game.
 12. A pass changes no cell, no score, and neither player's huts left.
 13. Only the player whose turn it is can pass.
+14. My pass never ends the game, at once or by the rival's pass in reply, unless I answer y.
 
 ## Other rules that a player would notice
 - The plain has 11 rows, of 13 and 12 cells in turn. Its edge is no part of any ring.
@@ -60,7 +58,7 @@
 - q asks before it leaves an unfinished game, in a window of any size. So do 1, 2 and 3, which pick a
   rival on the page of rules. Nothing is asked if nobody has built, or if the game is over.
 - A question takes only y, n and Esc. After n or Esc you're on the plain, with the rival, the cursor,
-  the selected offer and who goes first next time as they were.
+  the selected offer, your plan, the panel and who goes first next time as they were.
 - The rival waits while a question is up, the rules are shown or the window is too small.
 - Where both players' lanes run, the lane has your color.
 - Where one hut of yours could close a village, the cell's note gives the most that the move can

@@ -13,7 +13,7 @@ ruthless rival.
 |-|-|
 | Arrows, or h j k l | Moves the cursor, or picks among the rings on offer or the plans |
 | Enter or Space | Builds a hut, fuses the ring that you picked, or follows or blocks a plan |
-| s | Passes when it's your turn to build, closing any list of plans |
+| s | Passes when it's your turn to build, closing any list of plans. It asks first if that would end the game |
 | p | Lists your plans when it's your turn to build, or closes that list |
 | Tab | Switches the list between your plans and the rival's |
 | Esc | Closes the list of plans. On the plain, it stops following your plan |
@@ -39,6 +39,8 @@ ruthless rival.
   at most four huts left and neither of you has a plan (see below). It decides afresh at each turn.
 - The game ends when neither player can build, when both pass in a row, or when one passes and the
   other can't build. The higher score wins, and leftover huts score nothing.
+- If no more huts would be built after your pass, s first asks "Pass and end the game?" That's when the
+  rival has just passed, can't build or would pass in reply. y passes, and n or Esc leaves it your turn.
 
 ## Plans
 A **plan** is a household that a player could close if the other stood still. They have enough huts
@@ -105,6 +107,8 @@ Passing:
   the game is over.
 - A pass ends the game just when the other player can't build, or has passed since they last built.
   Otherwise it's that player's turn.
+- Your pass ends the game, at once or by the rival's pass in reply, only while you're being asked about
+  it, and you're asked about no other pass. It's only tested that the answer has to be y.
 - Your pass keeps the cursor, and keeps the plan that you follow unless it ends the game.
 - On its turn to build, the rival passes just when it has at most four huts left and both lists of
   plans are empty.
@@ -143,9 +147,11 @@ an internal error. Indexes, arithmetic and a few other conditions are checked as
   highlights just its own village.
 - Under random keys, waits and resizes, an unfinished game is lost just when you answer y, and nothing
   changes behind a question.
+- Under random keys near the end of random games, s asks just when playing the pass out builds no hut,
+  and only y then makes the pass.
 - A whole game against each rival is played by its keys, and compared with one that has no screen.
 - The grid's distances are compared with walks between every two cells.
-- Examples cover how well the rival plays, who goes first, the keys, both questions, Ctrl-C, where
+- Examples cover how well the rival plays, who goes first, the keys, the questions, Ctrl-C, where
   following and blocking put the cursor, the lanes' colors and the note about closing a village.
   They also cover the screen, including the news of a pass, that the right winner is named and that
   the panel fits.

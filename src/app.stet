@@ -20,7 +20,13 @@ pub data PlanList {
 // Returns none if the list is empty.
 pub fn PlanList.selection(self) -> read Plan? { @plans.get(@selected) }
 
-pub type Page = rules | plain | plans(PlanList) | confirm_quit | confirm_new_game(Skill)
+pub type Page =
+  | rules
+  | plain
+  | plans(PlanList)
+  | confirm_quit
+  | confirm_new_game(Skill)
+  | confirm_pass
 
 // `spoiled` lasts until you next build, pass or follow a plan.
 pub type Following = nothing | plan(Plan) | spoiled
@@ -45,6 +51,9 @@ pub type App {
       and list.plans.value == plans.all(@game.board, list.owner, @game.side(list.owner).huts_left)
   }
 
+  // You're asked about a pass only if it would end the game.
+  claim if @page is :confirm_pass { @is_pass_final() }
+
   // Once a move is complete, the marks of the plan that you follow hold for the new board.
   claim if @following is :plan(plan) {
     plan.household.owner == :you
@@ -67,7 +76,7 @@ pub type App {
     if (old self).is_building() and (old @page) is :rules | :plain | :plans(_) {
       not @game.side(:you).has_passed
         or @is_building()
-        or (@is_rivals_turn() and not rival.holds_back(@game))
+        or (@is_rivals_turn() and not rival.holds_back(@game, :rival))
     }
   }
 
@@ -82,6 +91,7 @@ pub fn App.new(take first_game: Game, seed: u64) -> App {
 
 pub fn App.turn_to(edit self, page: Page) {
   proved require page is not :plans(_)
+  proved require page is not :confirm_pass or @is_pass_final()
 
   // The game, its rival, the cursor, the offer and who goes first next time all stay as they are.
   claim identical(self, App { ..old self, page })
@@ -246,9 +256,21 @@ pub fn App.confirm(edit self) {
   @offer = @following.find_offer(@game) else 0
 }
 
+// It's your turn to build, and no more huts would be built if you passed.
+pub spec fn App.is_pass_final(self) -> Bool {
+  @is_building() and (@game.would_end_at_pass() or rival.holds_back(@game, :rival))
+}
+
+// This may search for plans, which is too slow to do for every frame.
+pub fn App.would_pass_end_game(self) -> Bool {
+  claim result == @is_pass_final()
+
+  @is_building() and (@game.would_end_at_pass() or rival.wants_to_pass(@game, :rival))
+}
+
 // Does nothing unless it's your turn to build.
 pub fn App.pass(edit self) {
-  proved require @page is :plain
+  proved require @page is :confirm_pass or (@page is :plain and not @is_pass_final())
 
   // You can pass on any turn of your own, and never for the rival.
   claim if (old @game).turn == :you and (old @game).phase is :building {
@@ -262,13 +284,21 @@ pub fn App.pass(edit self) {
   // The plain, your huts and the cursor stay as they are, and so does your plan if play goes on.
   claim identical(@game.board, (old @game).board)
   claim @game.side(:you).huts_left == (old @game).side(:you).huts_left
-  claim identical(self, App { ..old self, game: @game, refusal: @refusal, following: @following })
+  claim identical(self, App {
+    ..old self,
+    page: :plain,
+    game: @game,
+    refusal: @refusal,
+    following: @following,
+  })
+
   claim if (old @following) is :plan(_) and @game.phase is not :over {
     identical(@following, old @following)
   }
 
   if not @is_building() { return }
   @game.pass() catch refusal { panic("your pass was refused: {refusal.name}") }
+  @page = :plain
   @refusal = none
   if @following is :spoiled or @game.phase is :over { @following = :nothing }
 }

@@ -277,10 +277,13 @@ pub fn Game.pass(edit self) {
 
   if @phase is not :building { fail Refusal.not_now }
 
-  next = @turn.other()
-  is_last = @side(next).has_passed or not can_move(@board, @sides, next)
+  is_last = @would_end_at_pass()
   @sides[Int(@turn)].has_passed = true
-  if is_last { @phase = :over } else { @turn = next }
+  if is_last { @phase = :over } else { @turn = @turn.other() }
+}
+
+pub fn Game.would_end_at_pass(self) -> Bool {
+  @side(@turn.other()).has_passed or not can_move(@board, @sides, @turn.other())
 }
 
 pub fn Game.offer_count(self) -> Size {

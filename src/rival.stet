@@ -137,17 +137,20 @@ fn best_cell(current: Game, skill: Skill, edit rng: Rng) -> Cell {
   (rated.max_by(((_, value)) => value) else panic("a player who can't build is skipped")).0
 }
 
-// The player whose turn it is has at most four huts left, and neither player has a plan.
-pub spec fn holds_back(current: Game) -> Bool {
-  current.side(current.turn).huts_left <= 4 and every player: Player {
-    plans.all(current.board, player, current.side(player).huts_left).is_empty()
+// This player has at most four huts left, and neither player has a plan.
+pub spec fn holds_back(current: Game, player: Player) -> Bool {
+  current.side(player).huts_left <= 4 and every owner: Player {
+    plans.all(current.board, owner, current.side(owner).huts_left).is_empty()
   }
 }
 
-fn wants_to_pass(current: Game) -> Bool {
-  current.side(current.turn).huts_left <= most_huts_held_back
-    and not has_plan(current, current.turn)
-    and not has_plan(current, current.turn.other())
+// Returns whether it would pass as this player, if it were their turn to build.
+pub fn wants_to_pass(current: Game, player: Player) -> Bool {
+  claim result == holds_back(current, player)
+
+  current.side(player).huts_left <= most_huts_held_back
+    and not has_plan(current, player)
+    and not has_plan(current, player.other())
 }
 
 fn has_plan(current: Game, player: Player) -> Bool {
@@ -165,7 +168,7 @@ pub fn act(edit current: Game, skill: Skill, edit rng: Rng) {
 
   // It passes just when it has at most four huts left and neither player has a plan.
   claim if (old current.phase) is :building {
-    current.side(old current.turn).has_passed == holds_back(old current)
+    current.side(old current.turn).has_passed == holds_back(old current, old current.turn)
   }
 
   // It never passes for its opponent.
@@ -191,7 +194,7 @@ pub fn act(edit current: Game, skill: Skill, edit rng: Rng) {
 
   if choice is some(offer) {
     current.choose(offer)
-  } else if wants_to_pass(current) {
+  } else if wants_to_pass(current, current.turn) {
     current.pass()
   } else {
     current.build(best_cell(current, skill, edit rng))

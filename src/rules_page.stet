@@ -13,14 +13,19 @@ fn section(title: Str, style: Style, body: Str) {
 }
 
 pub fn show() {
-  ui.label("Rings Made of Rings", style: bold, align: :center)
-  section("Huts.", bold, """
-    You ({picture.hut_mark(:you)}) and the rival ({picture.hut_mark(:rival)}) take turns building {game.huts_each} huts each.
-    You can't build where the rival has more neighbors than you ({picture.outnumbered_mark}), nor the
-    rival where you have more ({picture.held_mark}). Press s to pass instead. The rival passes if it
-    has at most {rival.most_huts_held_back} huts left and nobody has a plan. The game ends once each of you
-    has just passed or can't build. The higher score wins. Leftover huts score nothing.
-    """)
+  // At 80 by 24, there's no room for a gap below the title.
+  ui.column(() => {
+    ui.label("Rings Made of Rings", style: bold, align: :center)
+    section("Huts.", bold, """
+      You ({picture.hut_mark(:you)}) and the rival ({picture.hut_mark(:rival)}) take turns building {game.huts_each} huts each.
+      You can't build where the rival has more neighbors than you ({picture.outnumbered_mark}), nor the
+      rival where you have more ({picture.held_mark}). Press s to pass instead. The rival passes if it
+      has at most {rival.most_huts_held_back} huts left and nobody has a plan. The game ends once each of you
+      has just passed or can't build. The higher score wins. Leftover huts score nothing.
+      If no more huts would be built after your pass, s asks whether to end the game.
+      """)
+  })
+
   section("Households.", Style { ..household_style, bold: true }, """
     A ring of your huts around empty ground fuses into one piece. It scores a point
     for each hut and each cell of its yard ({picture.yard_mark}). It's a neighbor of everything within

@@ -39,6 +39,7 @@ pub fn show(edit state: App) {
   match state.page {
     :confirm_quit => question(edit state, "Leave this game unfinished?", "quit")
     :confirm_new_game(_) => question(edit state, "Give up this game and start another?", "new game")
+    :confirm_pass => question(edit state, "Pass and end the game?", "pass")
     :rules | :plain | :plans(_) => {}
   }
 }
@@ -55,10 +56,20 @@ fn ask_to_start(edit state: App, skill: Skill) {
   }
 }
 
+fn ask_to_pass(edit state: App) {
+  proved require state.page is :plain
+
+  if state.would_pass_end_game() { state.turn_to(:confirm_pass) } else { state.pass() }
+}
+
 fn question(edit state: App, title: Str, yes_help: Str) {
   ui.dialog("question", title, () => {
     if ui.is_pressed(:char('y'), help: yes_help) {
-      if state.page is :confirm_new_game(skill) { state.start_game(skill) } else { ui.quit() }
+      match state.page {
+        :confirm_new_game(skill) => state.start_game(skill)
+        :confirm_pass => state.pass()
+        else => ui.quit()
+      }
     }
 
     if ui.is_pressed(:char('n'), help: "keep playing") or ui.is_pressed(:escape) {
@@ -111,7 +122,7 @@ fn play(edit state: App) {
     :plans(list) => browse_plans(edit state, list.owner)
 
     // The plain is drawn behind a question too, but the game waits.
-    :rules | :confirm_quit | :confirm_new_game(_) => return
+    :rules | :confirm_quit | :confirm_new_game(_) | :confirm_pass => return
   }
 
   if ui.is_pressed(:char('?')) or ui.is_pressed(:char('n')) { state.turn_to(:rules) }
@@ -123,9 +134,9 @@ fn take_turns(edit state: App) {
 
   if pressed_arrow() is some(arrow) { state.press_arrow(arrow) }
   if is_confirmed() { state.confirm() }
-  if ui.is_pressed(:char('s')) { state.pass() }
   if ui.is_pressed(:escape) { state.stop_following() }
   if state.is_rivals_turn() and ui.every("rival", rival_delay) { state.let_rival_act() }
+  if ui.is_pressed(:char('s')) { ask_to_pass(edit state) }
   if ui.is_pressed(:char('p')) { state.list_plans(:you) }
 }
 
@@ -136,7 +147,7 @@ fn browse_plans(edit state: App, owner: Player) {
   if ui.is_pressed(:escape) or ui.is_pressed(:char('p')) { state.turn_to(:plain) }
   if ui.is_pressed(:char('s')) {
     state.turn_to(:plain)
-    state.pass()
+    ask_to_pass(edit state)
   }
 }
 

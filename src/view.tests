@@ -105,6 +105,11 @@ fn Seat.go_to(edit self, cell: Cell) {
   expect @state.cursor == cell
 }
 
+// Answers y if it's asked.
+fn Seat.pass(edit self) {
+  if @press("s").contains(end_by_passing) { _ = @press("y") }
+}
+
 // Returns the screen as it is before the rival's reply.
 fn Seat.build(edit self, cell: Cell) -> Text {
   @wait_for_rival()
@@ -583,9 +588,10 @@ fn any_seat(edit rng: Rng) -> Seat {
 }
 
 // Waits, resizes the window or presses a key, whether or not the screen listens for it. Returns the
-// key, if there was one.
-fn Seat.do_anything(edit self, edit rng: Rng) -> tui.Event? {
-  keys: List<tui.Key> = "123ynqs? ".char_list().map(char => tui.Key.char(char)) + [:enter, :escape]
+// key, if there was one. Each letter of `favored` makes that key more likely.
+fn Seat.do_anything(edit self, edit rng: Rng, favored: Str = "") -> tui.Event? {
+  letters = "123ynqs? {favored}".char_list()
+  keys: List<tui.Key> = letters.map(char => tui.Key.char(char)) + [:enter, :escape]
   events = @session.active_events() + keys.map(key => tui.Event.key(key, :plain))
   var sent: tui.Event? = none
   match rng.below(8) {
@@ -600,7 +606,7 @@ fn Seat.do_anything(edit self, edit rng: Rng) -> tui.Event? {
 }
 
 fn has_question(screen: Str) -> Bool {
-  screen.contains(give_up) or screen.contains("Leave this game unfinished?")
+  [give_up, "Leave this game unfinished?", end_by_passing].any(title => screen.contains(title))
 }
 
 test "an unfinished game is lost just when you answer y to a question" {
@@ -634,9 +640,9 @@ test "an unfinished game is lost just when you answer y to a question" {
 
 test "a question takes only y, n and Esc, and nothing changes behind it" {
   set_time_limit(120s)
-  var rng = random.new(2), rival_waits = 0
-  for _ in 0..100 {
-    var seat = any_seat(edit rng)
+  var rng = random.new(2), rival_waits = 0, passes_declined = 0
+  for round in 0..130 {
+    var seat = if round < 100 { any_seat(edit rng) } else { Seat(near_the_end(edit rng)) }
     for _ in 0..80 {
       if seat.session.has_quit() { break }
       was_asked = has_question(seat.press(""))
@@ -644,7 +650,11 @@ test "a question takes only y, n and Esc, and nothing changes behind it" {
       sent = seat.do_anything(edit rng)
       if not was_asked or sent is some(:key(:char('y'), :plain)) { continue }
 
-      if sent is some(:key(:char('n') | :escape, :plain)) { expected.turn_to(:plain) }
+      if sent is some(:key(:char('n') | :escape, :plain)) {
+        if expected.page is :confirm_pass { passes_declined += 1 }
+        expected.turn_to(:plain)
+      }
+
       state = seat.state
       expect state.page == expected.page and not seat.session.has_quit()
       expect state.game == expected.game and state.skill == expected.skill
@@ -653,7 +663,7 @@ test "a question takes only y, n and Esc, and nothing changes behind it" {
     }
   }
 
-  expect rival_waits >= 20
+  expect rival_waits >= 20 and passes_declined >= 5
 }
 
 test "the panel says what a hut would close, and then what it closed" {
@@ -792,7 +802,7 @@ test "a whole game on the screen is against the rival that you picked, and hides
     } else {
       rival.act(edit twin, :keen, edit your_rng)
       last_hut = (twin.side(:you).last_move else panic("you haven't moved")).cell
-      _ = if twin.side(:you).has_passed { seat.press("s") } else { seat.build(last_hut) }
+      if twin.side(:you).has_passed { seat.pass() } else { _ = seat.build(last_hut) }
     }
 
     expect not seat.press("").contains("…") and seat.state.game == twin
@@ -956,7 +966,7 @@ test "in whole games, plans change nothing, and one is followed for as long as i
         rival.act(edit tried, :gentle, edit rng)
         if tried.side(:you).has_passed {
           twin.pass()
-          _ = seat.press("s")
+          seat.pass()
           expect seat.state.game == twin and followed is not :plan(_)
           continue
         }
@@ -1100,6 +1110,7 @@ test "the rules explain passing, and how it ends a game" {
   expect rules.contains("Press s to pass") and not rules.contains("…")
   expect rules.contains("The rival passes if it has at most 4 huts left and nobody has a plan.")
   expect rules.contains("The game ends once each of you has just passed or can't build.")
+  expect rules.contains("after your pass, s asks whether to end the game.")
 }
 
 test "reading the rules doesn't undo a pass before the first hut" {
@@ -1134,7 +1145,7 @@ test "your pass ends the game if the rival has no huts, and you stop following y
 
   var seat = Seat(current)
   expect seat.press("p\r").contains("esc: unfollow")
-  screen = seat.press("s")
+  screen = seat.press("sy")
   expect screen.contains("Game over. It's a tie.") and screen.contains("You passed.")
   expect screen.contains("arrows: look around") and seat.marks() == ([], [])
 }
@@ -1151,7 +1162,7 @@ test "the rival passes after its usual pause, and that replaces the news of its 
 
 test "the game ends when you both pass, in either order" {
   var seat = Seat(after_only_rival_builds(six_households))
-  for keys in each(["s", ""], ["\r", "s"]) {
+  for keys in each(["sy", ""], ["\r", "sy"]) {
     _ = seat.press(keys)
     seat.wait_for_rival()
   }
@@ -1179,6 +1190,35 @@ test "the rival's pass ends the game if you have no huts" {
 }
 
 const end_by_passing = "Pass and end the game?"
+
+test "declining to pass keeps a refusal in the panel, and y starts the rival's usual pause" {
+  var seat = Seat(after_only_rival_builds(six_households))
+  seat.go_to(at(3, 1))
+  before = seat.press("\r")
+  expect before.contains("That ground is taken.")
+  expect seat.press(each("s", "ps", "p\ts")).contains("y pass")
+  expect seat.press(each("n", escape)) == before
+
+  _ = seat.press("s")
+  seat.session.advance(5s)
+  _ = seat.press("y")
+  seat.session.advance(rival_delay - 1ms)
+  expect seat.panel().has("The rival is thinking.")
+  seat.session.advance(1ms)
+  expect seat.panel().has("The rival passed.") and seat.panel().has("Game over. The rival wins.")
+}
+
+test "s asks with just one hut left, too" {
+  var current = after_only_rival_builds(six_households)
+  while current.side(:you).huts_left > 1 {
+    cell = grid.all_cells.first_where(open => game.may_build(current.board, :you, open))
+    current.build(cell else panic("you have no room"))
+    current.pass()
+  }
+
+  var seat = Seat(current)
+  expect seat.press("s").contains(end_by_passing) and seat.huts_left() == (1, 4)
+}
 
 // Returns one of your last turns to build, in a game in which you often pass.
 fn near_the_end(edit rng: Rng) -> Game {
@@ -1221,7 +1261,7 @@ test "s asks just when no more huts would be built, and only y then makes the pa
       before = copy seat.state
       screen = seat.press("")
       was_asked = screen.contains(end_by_passing)
-      sent = seat.do_anything(edit rng)
+      sent = seat.do_anything(edit rng, favored: "sy".repeat(10))
       is_asked = seat.press("").contains(end_by_passing)
       if not before.is_building() {
         expect not is_asked
