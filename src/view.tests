@@ -421,6 +421,43 @@ test "the cursor on either player's green highlights just that village's members
   expect owners.size == 2
 }
 
+// The column and the line that are halfway from a cell to the next one.
+type Spot = (Int, Int)
+
+fn spot(cell: Cell, direction: grid.Direction) -> Spot {
+  (2 + 2 * grid.x_of(cell) + direction.dx, 1 + 2 * grid.row_of(cell) + direction.dy)
+}
+
+// Returns the character that the plain has at each spot, and its style.
+fn Seat.drawn_at(self, spots: [Spot]) -> List<(Char, Style)> {
+  lines = @plain().runs().map(runs => {
+    runs.flat_map(run => run.text.char_list().map(char => (char, run.style)))
+  })
+
+  spots.map(((column, line)) => lines[line][column])
+}
+
+const rising = '\u{2571}'
+const falling = '\u{2572}'
+const fence_style = Style { color: :yellow }
+const outline_style = Style { color: :magenta, bold: true }
+const lit_style = Style { ..outline_style, reverse: true }
+
+test "a village's outline gives way to a fence, except while it's highlighted" {
+  huts = [at(6, 4), at(12, 6), at(6, 8), at(2, 6)].flat_map(yard => huts_around([yard]))
+  var seat = Seat(after_both_build(huts, grid.all_cells.filter(cell => grid.x_of(cell) >= 20)))
+  expect score.total(seat.state.game.board, :you) == 103
+
+  spots = [spot(at(4, 6), :north_west), spot(at(4, 6), :south_west), spot(at(4, 6), :west)]
+  for _ in 0..2 {
+    seat.go_to(at(13, 5))
+    expect seat.drawn_at(spots)
+      == [(falling, fence_style), (rising, fence_style), ('│', outline_style)]
+    seat.go_to(at(6, 6))
+    expect seat.drawn_at(spots) == [(rising, lit_style), (falling, lit_style), ('│', lit_style)]
+  }
+}
+
 // Returns a finished game, in which the players' only rings are around these yards.
 fn finished_with(yours: [Cell], rivals: [Cell]) -> Game {
   // The other huts fill the first and last rows in order, so they enclose nothing.
