@@ -6,6 +6,7 @@ import ./helpers {
   after_both_build, after_building, after_only_rival_builds, after_rival_builds, at, five_huts,
   huts_around, marked, reply_clear_of, six_households, three_huts,
 }
+import ./pieces { Household, Village }
 import ./plans
 
 const up = "\x1b[A"
@@ -456,6 +457,131 @@ test "a village's outline gives way to a fence, except while it's highlighted" {
     seat.go_to(at(6, 6))
     expect seat.drawn_at(spots) == [(rising, lit_style), (falling, lit_style), ('│', lit_style)]
   }
+}
+
+fn fence_lines(household: Household) -> List<(Spot, Char)> {
+  household.huts().flat_map(hut => grid.Direction.all.filter_map(direction => {
+    next = try grid.step(hut, direction)
+    if not household.huts().has(next) { return none }
+    (spot(hut, direction), [rising, '─', falling][1 + direction.dx * direction.dy])
+  }))
+}
+
+fn outline_lines(village: Village) -> List<(Spot, Char)> {
+  village.boundary.wall.flat_map(cell => grid.Direction.all.filter_map(direction => {
+    if not village.boundary.leads_out(cell, direction) { return none }
+    (spot(cell, direction), [falling, '│', rising][1 + direction.dx * direction.dy])
+  }))
+}
+
+// Expects the highlighted outline to be whole, each fence wherever that leaves room, and the other
+// outlines everywhere else. `unfused` is a household that's shown on offer or as a plan.
+fn Seat.expect_lines(self, highlighted: Village? = none, unfused: Household? = none) {
+  board = @state.game.board
+  var wanted = Map<Spot, (Char, tui.Color)>()
+  for (place, char) in board.villages.flat_map(outline_lines) { wanted[place] = (char, :magenta) }
+  for (place, char) in board.households.flat_map(fence_lines) { wanted[place] = (char, :yellow) }
+  if unfused is some(household) {
+    for (place, char) in fence_lines(household) { wanted[place] = (char, :yellow) }
+  }
+
+  if highlighted is some(village) {
+    for (place, char) in outline_lines(village) { wanted[place] = (char, :magenta) }
+  }
+
+  expect @drawn_at(wanted.keys()).map(((char, style)) => (char, style.color)) == wanted.values()
+}
+
+// Checks the plain as it is, with the cursor on each green, and with some offers or plans selected.
+fn expect_lines_in(current: Game) {
+  var seat = Seat(current)
+  if seat.state.is_choosing() {
+    for offer in 0..min(current.offer_count(), 5) {
+      if current.phase is :choosing_village(offers) {
+        seat.expect_lines(highlighted: offers[offer])
+      }
+
+      if current.phase is :choosing_household(offers) { seat.expect_lines(unfused: offers[offer]) }
+      _ = seat.press(down)
+    }
+
+    return
+  }
+
+  seat.go_to(at(0, 10))
+  seat.expect_lines()
+  for village in current.board.villages {
+    seat.go_to(village.green[0])
+    seat.expect_lines(highlighted: village)
+  }
+
+  for keys in ["p", "k", "\t", "k"] {
+    _ = seat.press(keys)
+    if seat.state.page is :plans(list) and list.selection() is some(plan) {
+      seat.expect_lines(plan.outcome.village, plan.household)
+    }
+  }
+}
+
+// Returns some positions of a game in which the players build rings close together: one hut short
+// of each ring, at each choice, and at the end.
+fn crowded_game(edit rng: Rng) -> List<Game> {
+  usual = Player.all[rng.below(2)]
+  var current = Game.new(usual), positions = List<Game>()
+  for center in rng.sample(grid.all_cells, grid.cell_count) {
+    builder = if rng.below(3) == 0 { usual.other() } else { usual }
+    yard = grid.adjacent(center).first_items(rng.below(3)) + [center]
+    if not yard.all(cell => grid.adjacent(cell).count(next => current.board.is_open(next)) == 6) {
+      continue
+    }
+
+    var huts = huts_around(yard)
+    if current.side(builder).huts_left <= huts.size { continue }
+
+    while huts.find_where(hut => game.may_build(current.board, builder, hut)) is some(next) {
+      if current.turn != builder { current.pass() }
+      if huts.size == 1 { positions.push(current) }
+      current.build(huts.remove(next))
+      while current.offer_count() > 0 {
+        positions.push(current)
+        current.choose(rng.below(current.offer_count()))
+      }
+    }
+  }
+
+  positions + [current]
+}
+
+// For each fence that an outline falls on: whose it is, whose the village is, and if it's the
+// newer.
+fn crossings(current: Game) -> List<(Player, Player, Bool)> {
+  var found = List<(Player, Player, Bool)>()
+  for village in current.board.villages {
+    outline = outline_lines(village).map(line => line.0)
+    for position, household in current.board.households {
+      if fence_lines(household).any(line => outline.has(line.0)) {
+        is_newer = village.members.all(member => member < position)
+        found.push((household.owner, village.owner, is_newer))
+      }
+    }
+  }
+
+  found
+}
+
+test "every fence is whole, except under the outline of a village that's highlighted" {
+  set_time_limit(120s)
+  var rng = random.new(1), kinds = Set<(Player, Player, Bool)>()
+  for _ in 0..300 {
+    positions = crowded_game(edit rng)
+    found = crossings(positions[positions.size - 1])
+    if found.is_empty() { continue }
+    kinds.extend(found)
+    for current in positions { expect_lines_in(current) }
+  }
+
+  expect Set.of(kinds.map(((fence, village, _)) => (fence, village))).size == 4
+  expect Set.of(kinds.map(((fence, village, is_newer)) => (fence == village, is_newer))).size == 4
 }
 
 // Returns a finished game, in which the players' only rings are around these yards.
