@@ -21,6 +21,7 @@ None.
 12. A pass changes no cell, no score, and neither player's huts left.
 13. Only the player whose turn it is can pass.
 14. My pass never ends the game, at once or by the rival's pass in reply, unless I answer y.
+15. A village's outline hides no fence unless that village is highlighted.
 
 ## Other rules that a player would notice
 - The plain has 11 rows, of 13 and 12 cells in turn. Its edge is no part of any ring.
@@ -44,6 +45,8 @@ None.
   offer highlights the households that would join, and their yards change only once it has fused.
 - With the cursor on either player's fence or yard, the panel says "In a village." or "In no village."
 - With the cursor on a green, that village's outline, green and members are highlighted, as on offer.
+- Where an outline falls on a fence, the outline gives way at just that spot. While its village is
+  highlighted, by the cursor, an offer or a plan, it's drawn whole.
 - Rings of the same households are offered separately only if their greens differ.
 - A household in a village keeps its reach. The village adds none of its own.
 - A player who can't build is skipped, and the panel doesn't call that a pass.

@@ -143,6 +143,7 @@ an internal error. Indexes, arithmetic and a few other conditions are checked as
 - Whole games in which plans are listed and followed are compared with the same games without them.
   They check that a plan is followed until it fuses or is no longer a plan.
 - In random positions, the plain highlights just the fences, yards and green that an offer would fuse.
+- On random crowded plains, every fence is drawn whole, except under a highlighted village's outline.
 - After random games, just the members of villages are marked as members, and the cursor on a green
   highlights just its own village.
 - Under random keys, waits and resizes, an unfinished game is lost just when you answer y, and nothing

@@ -86,8 +86,10 @@ pub fn draw_board(edit frame: Frame, board: Board) {
 
   draw_lanes(edit frame, board, :rival)
   draw_lanes(edit frame, board, :you)  // Yours show where both run.
-  for household in board.households { draw_household(edit frame, board, household) }
+
+  // Fences come last, so that an outline gives way where it falls on one.
   for village in board.villages { draw_village(edit frame, village) }
+  for household in board.households { draw_household(edit frame, board, household) }
 }
 
 // Flanks the cells between neighboring households that could still join a village.
