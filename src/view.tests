@@ -620,7 +620,7 @@ test "a window that's too small says so, and takes no moves" {
 }
 
 test "the rules fit on the screen, and a digit picks the rival" {
-  var seat = Seat { state: App.new(Game.new(:you), 1), session: ui.Session.new((80, 24)) }
+  var seat = first_screen()
   screen = seat.press("")
   expect screen.contains("you choose one") and screen.contains("3: ruthless")
   expect screen.words().list().join(" ").contains("a household in a village is drawn as =")
@@ -637,10 +637,42 @@ test "reading the rules doesn't disturb the game" {
 }
 
 test "reading the rules before your first hut doesn't give the rival the first move" {
-  var seat = Seat { state: App.new(Game.new(:you), 1), session: ui.Session.new((80, 24)) }
+  var seat = first_screen()
   expect seat.press(each("2", "\r")).contains("Your turn")
   _ = seat.press("?")
   expect seat.press(each("\x1b", "?", "\r", "3")).contains("Your turn")
+}
+
+// Returns the program as it starts.
+fn first_screen() -> Seat {
+  Seat { state: App.new(Game.new(:you), 1), session: ui.Session.new((80, 24)) }
+}
+
+test "reading the rules before the first move keeps the cursor, and a digit starts afresh" {
+  var seat = first_screen()
+  expect seat.press("").lines()[23] == " q: quit"
+  (there, back) = each(("?", escape), ("?", "?"), ("n", "\r"))
+  expect seat.press("2hhhkk{there}").lines()[23].contains("esc: back to your game")
+  expect seat.press(back).contains("Your turn.") and seat.state.cursor == at(7, 3)
+
+  screen = seat.press("?3")
+  expect screen.contains("Rival (ruthless)") and screen.contains("Your turn.")
+  expect not has_question(screen) and seat.state.cursor == at(13, 5)
+}
+
+test "reading the rules before the rival's first hut keeps the cursor, and the rival goes first" {
+  var seat = Seat()
+  _ = seat.build(at(0, 0))
+  expect seat.press("n2yhh?{escape}").contains("The rival is thinking.")
+  expect seat.state.cursor == at(9, 5)
+  seat.wait_for_rival()
+  expect seat.huts_left() == (40, 39)
+}
+
+test "on the first screen, Esc, ? and Enter start a game against the keen rival" {
+  var seat = first_screen()
+  screen = seat.press(each(escape, "?", "\r"))
+  expect screen.contains("Rival (keen)") and screen.contains("Your turn.")
 }
 
 test "the players take turns starting a new game" {
@@ -656,7 +688,7 @@ test "the players take turns starting a new game" {
 const give_up = "Give up this game and start another?"
 
 test "picking a rival asks before it gives up an unfinished game" {
-  var seat = Seat { state: App.new(Game.new(:you), 1), session: ui.Session.new((80, 24)) }
+  var seat = first_screen()
   _ = seat.press("1")
   _ = seat.build(at(4, 2))
   seat.wait_for_rival()
