@@ -861,6 +861,33 @@ test "a question takes only y, n and Esc, and nothing changes behind it" {
   expect rival_waits >= 20 and passes_declined >= 5
 }
 
+test "whenever a game is on screen, going to the rules and back changes nothing" {
+  set_time_limit(120s)
+  var rng = random.new(4), before_any_hut = Set<Player>()
+  for round in 0..60 {
+    var seat = if round % 2 == 0 { first_screen() } else { any_seat(edit rng) }
+    for _ in 0..60 {
+      _ = seat.do_anything(edit rng)
+      if seat.session.has_quit() { break }
+      if seat.state.page is not :plain { continue }
+
+      var reader = Seat { state: seat.state, session: ui.Session.new((80, 24)) }
+      screen = reader.press("")
+      expect reader.press(["?", "n"][rng.below(2)]).contains("esc: back to your game")
+      expect reader.press([escape, "?", "\r"][rng.below(3)]) == screen
+      (before, after) = (seat.state, reader.state)
+      expect after.game == before.game and after.skill == before.skill
+      expect after.cursor == before.cursor and after.offer == before.offer
+      expect after.following == before.following and after.refusal == before.refusal
+      if not seat.state.has_begun() and seat.state.cursor != at(13, 5) {
+        before_any_hut.add(seat.state.game.turn)
+      }
+    }
+  }
+
+  expect before_any_hut.size == 2
+}
+
 test "the panel says what a hut would close, and then what it closed" {
   huts = huts_around([at(3, 1)])
   var seat = Seat(after_building(huts[1..]))
