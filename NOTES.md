@@ -22,6 +22,7 @@ None.
 13. Only the player whose turn it is can pass.
 14. My pass never ends the game, at once or by the rival's pass in reply, unless I answer y.
 15. A village's outline hides no fence unless that village is highlighted.
+16. Reading the rules and coming back never changes the game or the cursor.
 
 ## Other rules that a player would notice
 - The plain has 11 rows, of 13 and 12 cells in turn. Its edge is no part of any ring.
@@ -55,7 +56,9 @@ None.
 - "You passed." or "The rival passed." stands in for the news of that player's last move until they
   next build. `(▲)` stays on the rival's last hut.
 - A pass isn't building, so a game with only a pass doesn't count, and is left without a question.
-  Reading the rules and coming back keeps that pass.
+- On the very first screen, Esc, ? and Enter start a game against the keen rival. Once a game has been
+  on screen they go back to it, even if nobody has moved, and the help line says so.
+- A new game starts with the cursor in the middle.
 - You go first in the first game, and the players then take turns going first. A game in which
   nobody has built doesn't count.
 - q asks before it leaves an unfinished game, in a window of any size. So do 1, 2 and 3, which pick a

@@ -98,8 +98,8 @@ Moves and scores:
 - A new game replaces an unfinished one only while you're being asked about it. It's only tested
   that the answer has to be y, that q asks too, and that a game is unfinished from its first hut.
 - Nobody moves while the rules or a question are up. Going there and back leaves the game, the cursor,
-  the selected offer and who goes first next time as they were. That isn't proved of leaving the rules
-  before anyone has built or passed, where a bug puts the cursor back in the middle (see REVIEWS.md).
+  the selected offer and who goes first next time as they were. It's only tested that Esc, ? and Enter
+  go back from the rules, and don't start a new game.
 
 Passing:
 - A pass changes no cell, no score and neither player's huts left.
@@ -148,6 +148,7 @@ an internal error. Indexes, arithmetic and a few other conditions are checked as
   highlights just its own village.
 - Under random keys, waits and resizes, an unfinished game is lost just when you answer y, and nothing
   changes behind a question.
+- Wherever random keys leave a game on screen, going to the rules and back changes nothing.
 - Under random keys near the end of random games, s asks just when playing the pass out builds no hut,
   and only y then makes the pass.
 - A whole game against each rival is played by its keys, and compared with one that has no screen.

@@ -21,6 +21,7 @@ pub data PlanList {
 pub fn PlanList.selection(self) -> read Plan? { @plans.get(@selected) }
 
 pub type Page =
+  | welcome  // the rules, before any game has been on screen
   | rules
   | plain
   | plans(PlanList)
@@ -32,7 +33,7 @@ pub type Page =
 pub type Following = nothing | plan(Plan) | spoiled
 
 pub type App {
-  pub readonly page: Page = :rules,
+  pub readonly page: Page = :welcome,
   pub readonly game: Game,
   pub readonly skill: Skill = :keen,
   pub readonly cursor: Cell = grid.cell_count / 2,
@@ -62,7 +63,7 @@ pub type App {
 
   // An unfinished game is never lost unless a question is up.
   claim every method {
-    if (old self).is_under_way() and (old @page) is :rules | :plain | :plans(_) {
+    if (old self).is_under_way() and (old @page) is :welcome | :rules | :plain | :plans(_) {
       @skill == old @skill and @first_player == old @first_player and every cell: Cell {
         (old @game).board.hut_owner(cell) is none
           or @game.board.hut_owner(cell) == (old @game).board.hut_owner(cell)
@@ -73,7 +74,7 @@ pub type App {
   // Unless a question is up, your pass never ends the game, at once or by the rival's pass in
   // reply.
   claim every method {
-    if (old self).is_building() and (old @page) is :rules | :plain | :plans(_) {
+    if (old self).is_building() and (old @page) is :welcome | :rules | :plain | :plans(_) {
       not @game.side(:you).has_passed
         or @is_building()
         or (@is_rivals_turn() and not rival.holds_back(@game, :rival))
@@ -90,7 +91,7 @@ pub fn App.new(take first_game: Game, seed: u64) -> App {
 }
 
 pub fn App.turn_to(edit self, page: Page) {
-  proved require page is not :plans(_)
+  proved require page is not :welcome | :plans(_)
   proved require page is not :confirm_pass or @is_pass_final()
 
   // The game, its rival, the cursor, the offer and who goes first next time all stay as they are.
@@ -109,11 +110,6 @@ pub fn App.start_game(edit self, skill: Skill) {
 
 pub fn App.has_begun(self) -> Bool {
   Player.all.any(player => @game.side(player).last_move is not none)
-}
-
-// Unlike `has_begun`, this counts a pass as well as a hut.
-pub fn App.has_any_move(self) -> Bool {
-  @has_begun() or Player.all.any(player => @game.side(player).has_passed)
 }
 
 pub fn App.is_under_way(self) -> Bool { @has_begun() and @game.phase is not :over }

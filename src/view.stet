@@ -31,7 +31,7 @@ pub fn show(edit state: App) {
     } else {
       padding = ((columns - min_columns) / 2, (rows - min_rows) / 2)
       ui.column(height: :fill, padding: padding, () => {
-        if state.page is :rules { rules_and_menu(edit state) } else { play(edit state) }
+        if state.page is :welcome | :rules { rules_and_menu(edit state) } else { play(edit state) }
       })
     }
   })
@@ -40,7 +40,7 @@ pub fn show(edit state: App) {
     :confirm_quit => question(edit state, "Leave this game unfinished?", "quit")
     :confirm_new_game(_) => question(edit state, "Give up this game and start another?", "new game")
     :confirm_pass => question(edit state, "Pass and end the game?", "pass")
-    :rules | :plain | :plans(_) => {}
+    :welcome | :rules | :plain | :plans(_) => {}
   }
 }
 
@@ -88,7 +88,7 @@ fn rules_and_menu(edit state: App) {
   })
 
   ui.label(
-    if state.has_any_move() { " esc: back to your game   q: quit" } else { " q: quit" },
+    if state.page is :welcome { " q: quit" } else { " esc: back to your game   q: quit" },
     style: dim,
   )
 
@@ -97,7 +97,11 @@ fn rules_and_menu(edit state: App) {
   }
 
   if ui.is_pressed(:escape) or ui.is_pressed(:char('?')) or ui.is_pressed(:enter) {
-    if state.has_any_move() { state.turn_to(:plain) } else { state.start_game(state.skill) }
+    if state.page is :welcome {
+      ask_to_start(edit state, state.skill)
+    } else {
+      state.turn_to(:plain)
+    }
   }
 
   if ui.is_pressed(:char('q')) { ask_to_quit(edit state) }
@@ -122,7 +126,7 @@ fn play(edit state: App) {
     :plans(list) => browse_plans(edit state, list.owner)
 
     // The plain is drawn behind a question too, but the game waits.
-    :rules | :confirm_quit | :confirm_new_game(_) | :confirm_pass => return
+    :welcome | :rules | :confirm_quit | :confirm_new_game(_) | :confirm_pass => return
   }
 
   if ui.is_pressed(:char('?')) or ui.is_pressed(:char('n')) { state.turn_to(:rules) }
