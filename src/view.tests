@@ -132,6 +132,33 @@ test "opposite arrows undo each other" {
   expect seat.state.cursor == start
 }
 
+// Returns where the cursor is after each of these keys.
+fn Seat.walk(edit self, keys: Str) -> List<Cell> {
+  var path = List<Cell>()
+  for key in keys.chars {
+    _ = @press("{key}")
+    path.push(@state.cursor)
+  }
+
+  path
+}
+
+test "up and down keep to the last column, until left or right moves the cursor" {
+  var seat = Seat()
+  expect seat.walk("kllllll").last() == at(24, 4)
+  match each(0..3) {
+    0 => expect seat.walk("kj") == [at(23, 3), at(24, 4)]
+    1 => expect seat.walk("jjjjjj")
+      == [at(23, 5), at(24, 6), at(23, 7), at(24, 8), at(23, 9), at(24, 10)]
+    else => expect seat.walk("khlj") == [at(23, 3), at(21, 3), at(23, 3), at(22, 4)]
+  }
+}
+
+test "from the end of a short row, up leans to the left" {
+  var seat = Seat()
+  expect seat.walk("lllllk")[4..] == [at(23, 5), at(22, 4)]
+}
+
 test "you build, and the rival replies after a moment" {
   var seat = Seat()
   screen = seat.press(" ")
