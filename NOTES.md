@@ -26,6 +26,9 @@ None.
 
 ## Other rules that a player would notice
 - The plain has 11 rows, of 13 and 12 cells in turn. Its edge is no part of any ring.
+- Up and down zigzag. While only they move the cursor, it's back at the same x on every row that's as
+  long as the one where it started. Anything else that moves it starts it afresh. A key that leaves it
+  where it is doesn't, such as right at the edge, or following a plan whose first `○` it's already on.
 - Nobody builds where they're outnumbered. Otherwise one hut would spoil any ring that's nearly closed.
 - A loop of huts with a shortcut isn't a ring of its own. Two rings of six that share two huts are two
   offers, and not three.

@@ -95,6 +95,8 @@ Moves and scores:
 - The rival's moves are never refused. Offered several villages, it takes the one that scores most.
 - Your hut goes at the cursor, and the ring that fuses is the one that you selected. You can never
   make the rival's move.
+- While only up and down move the cursor, it's at the same x on every row that's as long as the one
+  where it started. Which way each step goes is only tested.
 - A new game replaces an unfinished one only while you're being asked about it. It's only tested
   that the answer has to be y, that q asks too, and that a game is unfinished from its first hut.
 - Nobody moves while the rules or a question are up. Going there and back leaves the game, the cursor,
@@ -152,6 +154,7 @@ an internal error. Indexes, arithmetic and a few other conditions are checked as
 - Under random keys near the end of random games, s asks just when playing the pass out builds no hut,
   and only y then makes the pass.
 - A whole game against each rival is played by its keys, and compared with one that has no screen.
+- Random walks from every cell check each step up and down, among the other keys that move the cursor.
 - The grid's distances are compared with walks between every two cells.
 - Examples cover how well the rival plays, who goes first, the keys, the questions, Ctrl-C, where
   following and blocking put the cursor, the lanes' colors and the note about closing a village.

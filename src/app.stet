@@ -32,18 +32,26 @@ pub type Page =
 // `spoiled` lasts until you next build, pass or follow a plan.
 pub type Following = nothing | plan(Plan) | spoiled
 
+const middle: Cell = grid.cell_count / 2
+
 pub type App {
   pub readonly page: Page = :welcome,
   pub readonly game: Game,
   pub readonly skill: Skill = :keen,
-  pub readonly cursor: Cell = grid.cell_count / 2,
+  pub readonly cursor: Cell = middle,
   pub readonly offer: Size = 0,           // the ring that's selected, while several are on offer
   pub readonly refusal: Refusal? = none,  // why the last key did nothing
   pub readonly following: Following = :nothing,
+  anchor: Cell = middle,  // where anything but up and down last moved the cursor to
   first_player: Player = :you,
   rng: Rng,
 }
   claim @offer == 0 or (@game.turn == :you and @offer < @game.offer_count())
+
+  // The cursor is at the anchor's x on every row that's as long, and half a cell away on the
+  // others.
+  claim (grid.x_of(@cursor) - grid.x_of(@anchor)).abs()
+    == (grid.row_of(@cursor) - grid.row_of(@anchor)).abs() % 2
 
   // Plans are listed only while it's your turn to build, and the list is never out of date.
   claim if @page is :plans(list) {
@@ -129,16 +137,28 @@ pub fn App.list_plans(edit self, owner: Player) {
   @page = :plans(PlanList { owner, plans: Frozen.of(found) })
 }
 
-// Up and down zigzag, so that the cursor keeps to one column of the staggered rows.
-fn moved(cell: Cell, arrow: Arrow) -> Cell? {
+// Up and down zigzag, so that the cursor keeps to the anchor's column of the staggered rows.
+fn moved(cell: Cell, arrow: Arrow, anchor: Cell) -> Cell? {
   is_long_row = grid.row_of(cell) % 2 == 0
-  leans_east = is_long_row and grid.step(cell, :east) is not none
+  leans_east = if grid.x_of(cell) == grid.x_of(anchor) {
+    is_long_row and grid.step(cell, :east) is not none
+  } else {
+    grid.x_of(cell) < grid.x_of(anchor)
+  }
+
   grid.step(cell, match arrow {
     :left => :west
     :right => :east
     :up => if leans_east { :north_east } else { :north_west }
     :down => if leans_east { :south_east } else { :south_west }
   })
+}
+
+// Up and down then start afresh, unless the cursor was already there.
+fn App.move_cursor(edit self, cell: Cell) {
+  proved require @page is :plain
+
+  if cell != @cursor { (@cursor, @anchor) = (cell, cell) }
 }
 
 // Returns the item that an arrow selects, in a list that wraps around.
@@ -162,17 +182,20 @@ pub fn App.confirm_plan(edit self) {
     ..old self,
     page: @page,
     cursor: @cursor,
+    anchor: @anchor,
     refusal: @refusal,
     following: @following,
   })
 
+  claim @anchor == if @cursor == old @cursor { old @anchor } else { @cursor }
+
   :plans(list) = @page else return
   plan = list.selection() else return
-  if list.owner == :you {
+  target = if list.owner == :you {
     @following = :plan(plan)
-    @cursor = plan.ready[0]
+    plan.ready[0]
   } else if plan.missing.first_where(hut => game.may_build(@game.board, :you, hut)) is some(cell) {
-    @cursor = cell
+    cell
   } else {
     @page = :plans(PlanList { ..list, failed_to_block: true })
     return
@@ -180,6 +203,7 @@ pub fn App.confirm_plan(edit self) {
 
   @refusal = none
   @page = :plain
+  @move_cursor(target)
 }
 
 // Does nothing while offers are listed.
@@ -209,12 +233,14 @@ fn Following.find_offer(self, current: Game) -> Size? {
 
 pub fn App.press_arrow(edit self, arrow: Arrow) {
   proved require @page is :plain
+  claim @anchor
+    == if arrow is :up | :down or @cursor == old @cursor { old @anchor } else { @cursor }
 
   @refusal = none
   if @is_choosing() {
     @offer = shifted(@offer, @game.offer_count(), arrow)
-  } else if moved(@cursor, arrow) is some(cell) {
-    @cursor = cell
+  } else if moved(@cursor, arrow, @anchor) is some(cell) {
+    if arrow is :up | :down { @cursor = cell } else { @move_cursor(cell) }
   }
 }
 

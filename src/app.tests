@@ -33,7 +33,7 @@ fn App.marks(edit self) -> (List<Cell>, List<Cell>) {
 }
 
 fn App.build(edit self, cell: Cell) -> Text {
-  @cursor = cell
+  @move_cursor(cell)
   @press("\r")
 }
 
