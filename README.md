@@ -57,9 +57,10 @@ village. Its points are the household's, plus those of the best village that it 
   that you can **block** it.
 - Where one hut of yours could close a village, the panel says the most that the move can score.
 
-The list is never cut. A few thousand plans take under a tenth of a second. The most that we could
-arrange, about 460,000 through a horseshoe two huts thick, take 2 seconds and 800 MB. A rival with
-at most four huts and no plan makes the same search of yours, to decide whether to pass.
+The list is never cut. A few thousand plans take under a tenth of a second. The most that anyone
+has found, 480,536 through a horseshoe two huts thick, take 2 seconds and 1.0 GB. That isn't a limit,
+and another position may have more. A rival with at most four huts and no plan makes the same search of
+yours, to decide whether to pass, and so does s, to decide whether to ask.
 
 ## What's proved
 The rules below rely on three things that are only tested:
