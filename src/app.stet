@@ -251,6 +251,8 @@ pub fn App.confirm(edit self) {
   // You can't make the rival's move for it.
   claim if (old @game).turn == :rival { identical(@game, old @game) }
 
+  claim @cursor == old @cursor and @anchor == old @anchor
+
   // The hut goes at the cursor, and the ring that fuses is the one that's selected.
   claim if (old @game.turn) == :you {
     match old @game.phase {
@@ -328,6 +330,7 @@ pub fn App.pass(edit self) {
 pub fn App.let_rival_act(edit self) {
   require @is_rivals_turn()
   proved require @page is :plain
+  claim @cursor == old @cursor and @anchor == old @anchor
 
   rival.act(edit @game, @skill, edit @rng) catch refusal {
     panic("the rival's move was refused: {refusal.name}")
