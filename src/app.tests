@@ -1,7 +1,7 @@
 // Following a plan and passing, against a rival whose moves or skill the test picks in the middle
 // of a game. Only this module's tests can do that.
 import extra/term_ui as ui
-import ./helpers {
+import ./helpers/positions {
   after_both_build, after_building, after_only_rival_builds, at, five_huts, huts_around,
   six_households, three_huts,
 }

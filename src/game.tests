@@ -1,6 +1,8 @@
 import random
 import ./app { App }
-import ./helpers { add_household, at, board_of, huts_around, marked }
+import ./helpers/positions {
+  add_household, at, board_of, huts_around, marked, three_huts, two_yards, with_households,
+}
 import ./hints
 import ./plans { Plan }
 import ./village_model
@@ -42,16 +44,14 @@ test "a household reaches 2 steps, or 3 if it has 8 huts, or 4 if it has 12" {
 }
 
 test "a household in a village keeps its reach, and the village adds none" {
-  var board = Board.new()
-  for yard in [at(3, 1), at(9, 1), at(6, 4)] { add_household(edit board, :you, [yard]) }
+  var board = with_households([at(3, 1), at(9, 1), at(6, 4)])
   before = grid.all_cells.map(cell => neighbor_count(board, :you, cell))
   board.fuse_village(rings.villages_closed_by_newest(board)[0])
   expect grid.all_cells.map(cell => neighbor_count(board, :you, cell)) == before
 }
 
 test "a village's lane can be built on, and its green can't" {
-  var board = Board.new()
-  for yard in [at(3, 1), at(11, 1), at(7, 5)] { add_household(edit board, :you, [yard]) }
+  var board = with_households([at(3, 1), at(11, 1), at(7, 5)])
   board.fuse_village(rings.villages_closed_by_newest(board)[0])
   var game = your_turn_on(board)
   expect game.build(at(7, 3)) fails :taken
@@ -66,13 +66,7 @@ test "a move that closes one ring fuses it at once" {
 }
 
 test "a move that closes several rings waits for a choice" {
-  var game = your_turn_on(board_of("""
-    . o o . .
-     o . o . .
-    . . o o .
-     o . . o .
-    . o o o .
-    """))
+  var game = your_turn_on(board_of(two_yards))
   game.build(at(2, 2))
   :choosing_household(offers) = copy game.phase else panic("nothing was offered")
   expect offers.size == 3 and game.turn == :you and game.board.households.is_empty()
@@ -107,8 +101,7 @@ test "households are listed by their points and then by fewest huts, and the fir
 }
 
 test "a household that closes one village fuses it at once" {
-  var board = Board.new()
-  for yard in [at(3, 1), at(9, 1)] { add_household(edit board, :you, [yard]) }
+  var board = with_households([at(3, 1), at(9, 1)])
   huts = huts_around([at(6, 4)])
   for cell in huts[1..] { board.build_hut(:you, cell) }
   var game = your_turn_on(board)
@@ -118,8 +111,7 @@ test "a household that closes one village fuses it at once" {
 }
 
 test "a household that closes several villages waits for another choice" {
-  var board = Board.new()
-  for yard in [at(3, 1), at(12, 4), at(9, 1)] { add_household(edit board, :you, [yard]) }
+  var board = with_households([at(3, 1), at(12, 4), at(9, 1)])
   huts = huts_around([at(6, 4)])
   for cell in huts[1..] { board.build_hut(:you, cell) }
   var game = your_turn_on(board)
@@ -361,7 +353,7 @@ test "in whole games, either player's plans close their rings and score just the
 test "each player's plans are limited by the huts that they have left" {
   owner = each(Player.all)
   var board = Board.new(), sides = [Side {}, Side {}]
-  for cell in helpers.three_huts { board.build_hut(owner, cell) }
+  for cell in three_huts { board.build_hut(owner, cell) }
   sides[Int(owner)].huts_left = 3
 
   var state = App.new(Game { board, turn: :you, sides }, 1)

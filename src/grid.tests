@@ -1,4 +1,4 @@
-fn at(x: Int, row: Int) -> Cell { cell_at(x, row) else panic("there's no such cell") }
+import ./helpers/positions { at }
 
 // Returns every cell that a walk from `start` can reach without stepping on the wall.
 fn reachable(start: Cell, wall: [Cell]) -> Set<Cell> {

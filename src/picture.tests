@@ -1,9 +1,8 @@
-import ./helpers { add_household, at }
+import ./helpers/positions { add_household, at, with_households }
 import ./rings
 
 fn village_frame() -> Frame {
-  var board = Board.new()
-  for yard in [at(3, 1), at(9, 1), at(6, 4)] { add_household(edit board, :you, [yard]) }
+  var board = with_households([at(3, 1), at(9, 1), at(6, 4)])
   board.fuse_village(rings.villages_closed_by_newest(board)[0])
   board.build_hut(:rival, at(12, 4))
   var frame = Frame.new((30, 13))

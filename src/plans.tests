@@ -1,5 +1,7 @@
 import random { Rng }
-import ./helpers { add_household, at, five_huts, huts_around, three_huts }
+import ./helpers/positions {
+  add_household, at, five_huts, huts_around, three_huts, with_households,
+}
 import ./plan_model
 import ./rings
 
@@ -36,8 +38,7 @@ test "a hut that would close another ring can't come first" {
 }
 
 test "a ring of six that closes a village may lack all of its huts" {
-  var board = Board.new()
-  for yard in [at(9, 3), at(17, 3)] { add_household(edit board, :you, [yard]) }
+  board = with_households([at(9, 3), at(17, 3)])
   expect all(board, :you, each(28, 6)).map(plan => plan.gist())
     == [(6, 79, [at(13, 7)]), (6, 76, [at(12, 6)]), (6, 76, [at(14, 6)])]
   expect all(board, :you, 5).is_empty() and all(board, :rival, 28).is_empty()

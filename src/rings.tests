@@ -1,5 +1,7 @@
 import random
-import ./helpers { add_household, at, board_of, huts_around, marked }
+import ./helpers/positions {
+  add_household, at, board_of, huts_around, marked, two_yards, with_households,
+}
 import ./village_model
 
 // Returns what you'd close by building on the star.
@@ -48,14 +50,7 @@ test "neither the rival's hut nor the edge of the plain closes a ring" {
 }
 
 test "one hut can close two small rings and the large one around both" {
-  picture = """
-    . o o . .
-     o . o . .
-    . * o o .
-     o . . o .
-    . o o o .
-    """
-  expect sizes_in(picture) == [(11, 3), (8, 2), (6, 1)]  // The first leaves out the middle hut.
+  expect sizes_in(two_yards) == [(11, 3), (8, 2), (6, 1)]  // The first leaves out the middle hut.
 }
 
 test "two rings of six that share two huts are two offers, and not three" {
@@ -80,20 +75,13 @@ test "huts that have fused aren't used again" {
   expect households_closed_by(board, :you, at(9, 1)).is_empty()
 }
 
-// Returns a board with a small household of yours around each of these places.
-fn with_households(yards: [(Int, Int)]) -> Board {
-  var board = Board.new()
-  for (x, row) in yards { add_household(edit board, :you, [at(x, row)]) }
-  board
-}
-
 // Returns the members, and the size of the green, of each village that's closed.
 fn villages_in(board: Board) -> List<(List<Size>, Int)> {
   villages_closed_by_newest(board).map(village => (village.members.sorted(), village.green.size))
 }
 
 test "three households that touch close a village around the cell between them" {
-  [village] = villages_closed_by_newest(with_households([(3, 1), (9, 1), (6, 4)])) else {
+  [village] = villages_closed_by_newest(with_households([at(3, 1), at(9, 1), at(6, 4)])) else {
     panic("expected one village")
   }
 
@@ -101,36 +89,36 @@ test "three households that touch close a village around the cell between them" 
 }
 
 test "a small household reaches across one cell, and not across two" {
-  expect villages_in(with_households([(3, 1), (11, 1), (7, 5)])) == [([0, 1, 2], 3)]
-  expect villages_in(with_households([(3, 1), (13, 1), (8, 6)])).is_empty()
+  expect villages_in(with_households([at(3, 1), at(11, 1), at(7, 5)])) == [([0, 1, 2], 3)]
+  expect villages_in(with_households([at(3, 1), at(13, 1), at(8, 6)])).is_empty()
 }
 
 test "a sprawling household reaches one that a small one can't" {
-  var small = with_households([(3, 1), (11, 1)]), sprawling = copy small
+  var small = with_households([at(3, 1), at(11, 1)]), sprawling = copy small
   add_household(edit small, :you, [at(8, 6)])
   add_household(edit sprawling, :you, [at(8, 6), at(9, 7)])
   expect villages_in(small).is_empty() and villages_in(sprawling).size == 1
 }
 
 test "wide lanes don't cover the ground between three households" {
-  var board = with_households([(14, 2), (12, 6)])
+  var board = with_households([at(14, 2), at(12, 6)])
   add_household(edit board, :you, [at(3, 3), at(5, 3)])
   [village] = villages_closed_by_newest(board) else panic("expected one village")
   expect village.green.has(at(9, 3)) and village.green.has(at(10, 4))
 }
 
 test "households in a line aren't a ring" {
-  expect villages_in(with_households([(3, 1), (15, 1), (9, 1)])).is_empty()
+  expect villages_in(with_households([at(3, 1), at(15, 1), at(9, 1)])).is_empty()
 }
 
 test "a village needs empty ground besides its yards" {
-  var board = with_households([(3, 1), (9, 1), (6, 4)])
+  var board = with_households([at(3, 1), at(9, 1), at(6, 4)])
   board.build_hut(:rival, at(6, 2))
   expect villages_in(board).is_empty()
 }
 
 test "the rival's household is no part of your village" {
-  var board = with_households([(3, 1)])
+  var board = with_households([at(3, 1)])
   add_household(edit board, :rival, [at(9, 1)])
   add_household(edit board, :you, [at(6, 4)])
   expect villages_in(board).is_empty()
@@ -138,13 +126,13 @@ test "the rival's household is no part of your village" {
 
 test "one household can close two villages and the one around both" {
   // The last two households each touch all of the others.
-  var board = with_households([(3, 1), (12, 4), (9, 1)])
+  var board = with_households([at(3, 1), at(12, 4), at(9, 1)])
   add_household(edit board, :you, [at(6, 4)])
   expect villages_in(board) == [([0, 1, 2, 3], 2), ([0, 2, 3], 1), ([1, 2, 3], 1)]
 }
 
 test "the same households are offered once for each green that they can enclose" {
-  var board = with_households([(19, 7)])
+  var board = with_households([at(19, 7)])
   add_household(edit board, :you, [at(14, 4), at(16, 4), at(15, 5)])
   add_household(edit board, :you, grid.adjacent(at(5, 7)) + [at(5, 7)])
   add_household(edit board, :you, [at(13, 9), at(15, 9)])
@@ -153,7 +141,7 @@ test "the same households are offered once for each green that they can enclose"
 }
 
 test "households that have fused aren't used again" {
-  var board = with_households([(3, 1), (9, 1), (6, 4)])
+  var board = with_households([at(3, 1), at(9, 1), at(6, 4)])
   board.fuse_village(villages_closed_by_newest(board)[0])
   expect board.ground[at(6, 2)] == :green(:you)
   add_household(edit board, :you, [at(12, 4)])

@@ -1,5 +1,6 @@
-import ./helpers {
-  after_only_rival_builds, after_rival_builds, at, huts_around, marked, six_households,
+import ./helpers/positions {
+  after_only_rival_builds, after_rival_builds, at, huts_around, marked, rings_of_six,
+  six_households, two_yards,
 }
 
 test "it closes a ring that lacks one hut" {
@@ -11,16 +12,7 @@ test "it closes a ring that lacks one hut" {
 }
 
 test "it takes the largest household, if none leads to a village" {
-  huts = marked(
-    """
-      . o o . .
-       o . o . .
-      . . o o .
-       o . . o .
-      . o o o .
-      """,
-    'o',
-  )
+  huts = marked(two_yards, 'o')
   var current = after_rival_builds(huts + [at(2, 2)]), rng = random.new(1)
   expect current.offer_count() == 3
   act(edit current, each(Skill.all), edit rng)
@@ -40,7 +32,7 @@ test "of two households that it values alike, it takes the one with fewer huts" 
 }
 
 test "it takes the village that scores most" {
-  huts = [at(3, 1), at(12, 4), at(9, 1), at(6, 4)].flat_map(yard => huts_around([yard]))
+  huts = rings_of_six([at(3, 1), at(12, 4), at(9, 1), at(6, 4)])
   var current = after_rival_builds(huts), rng = random.new(1)
   expect current.offer_count() == 3  // Two are worth 66.
   act(edit current, each(Skill.all), edit rng)

@@ -1,5 +1,5 @@
 import ./grid
-import ./helpers { add_household, at }
+import ./helpers/positions { add_household, at, with_households }
 import ./rings
 
 test "a sprawling household scores more for each hut, and only for its owner" {
@@ -10,8 +10,7 @@ test "a sprawling household scores more for each hut, and only for its owner" {
 }
 
 test "the smallest village scores 66, on top of its households' 21" {
-  var board = Board.new()
-  for yard in [at(3, 1), at(9, 1), at(6, 4)] { add_household(edit board, :you, [yard]) }
+  var board = with_households([at(3, 1), at(9, 1), at(6, 4)])
   expect total(board, :you) == 21
   board.fuse_village(rings.villages_closed_by_newest(board)[0])
   expect total(board, :you) == 21 + 66 and total(board, :rival) == 0

@@ -1,5 +1,5 @@
 import random
-import ./helpers { at, board_of }
+import ./helpers/positions { at, board_of }
 
 // Returns the number of huts in each ring that lacks this many.
 fn sizes_lacking(missing: Int, board: Board, huts_left: Size = 40) -> List<Int> {

@@ -2,9 +2,9 @@
 import random { Rng }
 import ./game { Game }
 import ./grid { Cell }
-import ./helpers {
+import ./helpers/positions {
   after_both_build, after_building, after_only_rival_builds, after_rival_builds, at, five_huts,
-  huts_around, marked, reply_clear_of, six_households, three_huts,
+  huts_around, marked, reply_clear_of, rings_of_six, six_households, three_huts, two_yards,
 }
 import ./pieces { Household, Village }
 import ./plans
@@ -222,14 +222,6 @@ test "a refusal is explained, and costs no turn" {
   expect seat.state.game.side(:you).huts_left == 39
 }
 
-const two_yards = """
-  . o o . .
-   o . o . .
-  . . o o .
-   o . . o .
-  . o o o .
-  """
-
 test "every household is offered, and Enter fuses the one that's selected" {
   var seat = Seat(after_building(marked(two_yards, 'o')))
   screen = seat.build(at(2, 2))
@@ -274,7 +266,7 @@ test "offers that don't fit on one page can all be reached" {
 }
 
 fn seat_choosing_a_village() -> Seat {
-  huts = [at(3, 1), at(12, 4), at(9, 1), at(6, 4)].flat_map(yard => huts_around([yard]))
+  huts = rings_of_six([at(3, 1), at(12, 4), at(9, 1), at(6, 4)])
   var seat = Seat(after_building(huts[..23]))
   _ = seat.build(huts[23])
   seat
@@ -291,7 +283,7 @@ test "every village is offered too" {
 }
 
 test "choosing a household that closes several villages leads to another choice" {
-  others = [at(12, 4), at(9, 7), at(11, 1)].flat_map(yard => huts_around([yard]))
+  others = rings_of_six([at(12, 4), at(9, 7), at(11, 1)])
   var seat = Seat(after_building(others + marked(two_yards, 'o')))
   expect seat.build(at(2, 2)).contains("Choose a household")
   screen = seat.press("\r")
@@ -514,7 +506,7 @@ const outline_style = Style { color: :magenta, bold: true }
 const lit_style = Style { ..outline_style, reverse: true }
 
 test "a village's outline gives way to a fence, except while it's highlighted" {
-  huts = [at(6, 4), at(12, 6), at(6, 8), at(2, 6)].flat_map(yard => huts_around([yard]))
+  huts = rings_of_six([at(6, 4), at(12, 6), at(6, 8), at(2, 6)])
   var seat = Seat(after_both_build(huts, grid.all_cells.filter(cell => grid.x_of(cell) >= 20)))
   expect score.total(seat.state.game.board, :you) == 103
 
@@ -968,7 +960,7 @@ test "the panel says what a hut would close, and then what it closed" {
 
 test "the panel says the most that a hut can score, where it closes a village" {
   // The hut closes three households, and this tries every choice that follows.
-  others = [at(12, 4), at(9, 7), at(11, 1)].flat_map(yard => huts_around([yard]))
+  others = rings_of_six([at(12, 4), at(9, 7), at(11, 1)])
   var seat = Seat(after_building(others + marked(two_yards, 'o')))
   seat.go_to(at(2, 2))
 
@@ -1001,13 +993,9 @@ test "the panel says what a village scored, and whose green it is" {
 test "nothing in the panel is cut off, even when both last moves closed rings" {
   set_time_limit(120s)
   (count, news) = each((1, "closed a household: +7."), (3, "closed a village! +73."))
-  yours = [at(3, 1), at(9, 1), at(6, 4)][..count].flat_map(yard => huts_around([yard]))
-  theirs = [at(21, 9), at(15, 9), at(18, 6)][..count].flat_map(yard => huts_around([yard]))
-  var current = Game.new(:you)
-  for move, cell in yours {
-    current.build(cell)
-    current.build(theirs[move])
-  }
+  yours = rings_of_six([at(3, 1), at(9, 1), at(6, 4)][..count])
+  theirs = rings_of_six([at(21, 9), at(15, 9), at(18, 6)][..count])
+  current = after_both_build(yours, theirs)
 
   var seat = Seat(current)
   for cell in grid.all_cells {
@@ -1045,11 +1033,11 @@ test "an offer says whether it leads to a village" {
 
 test "households that are in a village show no lanes" {
   // The last household is a neighbor of two in the village.
-  huts = [at(3, 1), at(9, 1), at(6, 4), at(14, 4)].flat_map(yard => huts_around([yard]))
+  huts = rings_of_six([at(3, 1), at(9, 1), at(6, 4), at(14, 4)])
   expect not Seat(after_building(huts)).plain().text().contains(picture.lane_mark)
 
   // And here the first is a neighbor of one.
-  others = [at(17, 1), at(3, 1), at(9, 1), at(6, 4)].flat_map(yard => huts_around([yard]))
+  others = rings_of_six([at(17, 1), at(3, 1), at(9, 1), at(6, 4)])
   expect not Seat(after_building(others)).plain().text().contains(picture.lane_mark)
 }
 
@@ -1116,8 +1104,6 @@ fn Seat.marks(self, owner: Player = :you) -> (List<Cell>, List<Cell>) {
   (@showing('○', picture.player_color(owner)), @showing('◌', picture.player_color(owner)))
 }
 
-const two_households = huts_around([at(9, 3)]) + huts_around([at(17, 3)])
-
 test "with one hut there are no plans, and Enter does nothing" {
   var seat = Seat(after_building([at(11, 5)]))
   screen = seat.press("p")
@@ -1183,7 +1169,7 @@ test "plans are listed ten to a page, and a hut that has to wait is marked apart
 }
 
 test "a plan that closes a village highlights its households and its green" {
-  var seat = Seat(after_building(two_households))
+  var seat = Seat(after_building(rings_of_six([at(9, 3), at(17, 3)])))
   seat.go_to(at(9, 3))
   _ = seat.press("p")
   expect seat.listed_plans()

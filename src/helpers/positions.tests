@@ -1,9 +1,9 @@
 // Ways to set up a position.
-import ./board { Board }
-import ./game { Game }
-import ./grid { Cell }
-import ./pieces { Player }
-import ./rings
+import ../board { Board }
+import ../game { Game }
+import ../grid { Cell }
+import ../pieces { Player }
+import ../rings
 
 pub fn at(x: Int, row: Int) -> Cell { grid.cell_at(x, row) else panic("no cell at {x}, {row}") }
 
@@ -37,6 +37,16 @@ pub fn add_household(edit board: Board, owner: Player, yard: [Cell]) {
 
 pub fn huts_around(yard: [Cell]) -> List<Cell> {
   grid.all_cells.filter(cell => yard.map(inner => grid.distance(inner, cell)).min() == 1)
+}
+
+// Returns the huts of one ring of six after another, around each of these cells.
+pub fn rings_of_six(yards: [Cell]) -> List<Cell> { yards.flat_map(yard => huts_around([yard])) }
+
+// Returns a board on which you have a household of six around each of these cells.
+pub fn with_households(yards: [Cell]) -> Board {
+  var board = Board.new()
+  for yard in yards { add_household(edit board, :you, [yard]) }
+  board
 }
 
 // Returns a game in which the rival has built on these cells, and you've built in the last rows.
@@ -100,11 +110,14 @@ pub const three_huts: List<Cell> = [at(11, 5), at(12, 4), at(14, 4)]
 pub const five_huts: List<Cell> = three_huts + [at(15, 5), at(14, 6)]
 
 // These come one household after another, and make no village.
-pub const six_households: List<Cell> = [
-  at(3, 1),
-  at(9, 1),
-  at(15, 1),
-  at(21, 1),
-  at(3, 9),
-  at(21, 9),
-].flat_map(yard => huts_around([yard]))
+pub const six_households: List<Cell> =
+  rings_of_six([at(3, 1), at(9, 1), at(15, 1), at(21, 1), at(3, 9), at(21, 9)])
+
+// A hut on the star, at (2, 2), closes three rings: one around each yard, and one around both.
+pub const two_yards = """
+  . o o . .
+   o . o . .
+  . * o o .
+   o . . o .
+  . o o o .
+  """
