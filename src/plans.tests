@@ -1,6 +1,6 @@
 import random { Rng }
 import ./helpers/positions {
-  add_household, at, five_huts, huts_around, three_huts, with_households,
+  add_household, at, five_huts, huts_around, random_yard, three_huts, with_households,
 }
 import ./plan_model
 import ./rings
@@ -53,13 +53,10 @@ test "a hut where you're outnumbered for now can't come first" {
 fn crowded(patch: [Cell], owner: Player, edit rng: Rng) -> Board {
   var board = Board.new()
   household_count = [0, 2, 3, 4][rng.below(4)]
-  for cell in rng.sample(grid.all_cells, grid.cell_count) {
-    yard = grid.adjacent(cell).first_items(rng.below(2)) + [cell]
-    fence = huts_around(yard)
-    fits = yard.all(inner => grid.adjacent(inner).size == 6)
-      and (yard + fence).all(needed => board.is_open(needed))
-      and 1 <= fence.count(hut => patch.has(hut)) <= 2
-    if fits and board.households.size < household_count {
+  for center in rng.sample(grid.all_cells, grid.cell_count) {
+    yard = random_yard(board, center, [1, 2], edit rng) else continue
+    borders_patch = 1 <= huts_around(yard).count(hut => patch.has(hut)) <= 2
+    if borders_patch and board.households.size < household_count {
       add_household(edit board, if rng.below(6) == 0 { owner.other() } else { owner }, yard)
     }
   }

@@ -1,6 +1,6 @@
 import random
 import ./helpers/positions {
-  add_household, at, board_of, huts_around, marked, two_yards, with_households,
+  add_household, at, board_of, huts_around, marked, random_yard, two_yards, with_households,
 }
 import ./village_model
 
@@ -198,11 +198,9 @@ test "the rings that are found are those that trying every set of huts finds" {
 // Returns a board with up to six households of yours, of every size, and some things in their way.
 fn scattered_households(edit rng: random.Rng) -> Board {
   var board = Board.new()
-  for cell in rng.sample(grid.all_cells, 90) {
-    yard = grid.adjacent(cell).first_items([0, 0, 0, 1, 2, 6][rng.below(6)]) + [cell]
-    fits = yard.all(inner => grid.adjacent(inner).size == 6)
-      and (yard + huts_around(yard)).all(needed => board.is_open(needed))
-    if fits and board.households.size < 6 {
+  for center in rng.sample(grid.all_cells, 90) {
+    yard = random_yard(board, center, [1, 1, 1, 2, 3, 7], edit rng) else continue
+    if board.households.size < 6 {
       add_household(edit board, if rng.below(8) == 0 { :rival } else { :you }, yard)
     }
   }

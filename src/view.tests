@@ -1,10 +1,12 @@
 // A Session runs the view with no terminal.
 import random { Rng }
+import ./board { Board }
 import ./game { Game }
 import ./grid { Cell }
 import ./helpers/positions {
-  after_both_build, after_building, after_only_rival_builds, after_rival_builds, at, five_huts,
-  huts_around, marked, reply_clear_of, rings_of_six, six_households, three_huts, two_yards,
+  add_household, after_both_build, after_building, after_only_rival_builds, after_rival_builds, at,
+  five_huts, huts_around, marked, random_yard, reply_clear_of, rings_of_six, six_households,
+  three_huts, two_yards,
 }
 import ./pieces { Household, Village }
 import ./plans
@@ -366,15 +368,13 @@ test "the cursor on a green highlights its village as it was on offer" {
 
 // Returns the huts of several households of any size, one household after another.
 fn huts_of_households(edit rng: Rng) -> List<Cell> {
-  var huts = List<Cell>(), used = List<Cell>()
-  for cell in rng.sample(grid.all_cells[..75], 75) {
-    yard = grid.adjacent(cell).first_items([0, 0, 1, 2, 6][rng.below(5)]) + [cell]
+  var board = Board.new(), huts = List<Cell>()
+  for center in rng.sample(grid.all_cells[..75], 75) {
+    yard = random_yard(board, center, [1, 1, 2, 3, 7], edit rng) else continue
     fence = huts_around(yard)
-    fits = yard.all(inner => grid.adjacent(inner).size == 6)
-      and not (yard + fence).any(needed => used.has(needed))
-    if fits and huts.size + fence.size <= 36 {
+    if huts.size + fence.size <= 36 {
+      add_household(edit board, :you, yard)
       huts += fence
-      used += yard + fence
     }
   }
 
@@ -591,11 +591,7 @@ fn crowded_game(edit rng: Rng) -> List<Game> {
   var current = Game.new(usual), positions = List<Game>()
   for center in rng.sample(grid.all_cells, grid.cell_count) {
     builder = if rng.below(3) == 0 { usual.other() } else { usual }
-    yard = grid.adjacent(center).first_items(rng.below(3)) + [center]
-    if not yard.all(cell => grid.adjacent(cell).count(next => current.board.is_open(next)) == 6) {
-      continue
-    }
-
+    yard = random_yard(current.board, center, [1, 2, 3], edit rng) else continue
     var huts = huts_around(yard)
     if current.side(builder).huts_left <= huts.size { continue }
 

@@ -1,4 +1,5 @@
 // Ways to set up a position.
+import random { Rng }
 import ../board { Board }
 import ../game { Game }
 import ../grid { Cell }
@@ -47,6 +48,14 @@ pub fn with_households(yards: [Cell]) -> Board {
   var board = Board.new()
   for yard in yards { add_household(edit board, :you, [yard]) }
   board
+}
+
+// Draws a yard of `center` and some cells beside it, with one of these sizes. Returns none if
+// there's no room for a fence around it.
+pub fn random_yard(board: Board, center: Cell, sizes: [Size], edit rng: Rng) -> List<Cell>? {
+  yard = grid.adjacent(center).first_items(sizes[rng.below(sizes.size)] - 1) + [center]
+  fits = yard.all(cell => grid.adjacent(cell).count(next => board.is_open(next)) == 6)
+  if fits { yard } else { none }
 }
 
 // Returns a game in which the rival has built on these cells, and you've built in the last rows.
