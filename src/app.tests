@@ -1,6 +1,8 @@
 // Following a plan and passing, against a rival whose moves or skill the test picks in the middle
 // of a game. Only this module's tests can do that.
 import extra/term_ui as ui
+import extra/tui
+import ./helpers/glyphs { Glyphs }
 import ./helpers/positions {
   after_both_build, after_building, after_only_rival_builds, at, five_huts, huts_around,
   six_households, three_huts,
@@ -15,21 +17,19 @@ const spoiled = "Your plan is spoiled."
 const out_of_the_way =
   grid.all_cells.filter(cell => grid.row_of(cell) == 10 or grid.x_of(cell) == 24)
 
-// Returns the text on the screen after these keys.
-fn App.press(edit self, keys: Str) -> Text {
+fn App.frame_after(edit self, keys: Str) -> tui.Frame {
   var session = ui.Session.new((80, 24))
   session.send_keys(keys)
-  session.render((edit provider) => with ui.View = edit provider { view.show(edit self) }).text()
+  session.render((edit provider) => with ui.View = edit provider { view.show(edit self) })
 }
+
+// Returns the text on the screen after these keys.
+fn App.press(edit self, keys: Str) -> Text { @frame_after(keys).text() }
 
 // Returns the cells that show ○, and those that show ◌.
 fn App.marks(edit self) -> (List<Cell>, List<Cell>) {
-  lines = @press("").lines().map(line => line.char_list())
-  shown = grid.all_cells.map(cell => lines[1 + 2 * grid.row_of(cell)][2 + 2 * grid.x_of(cell)])
-  (
-    grid.all_cells.filter(cell => shown[cell] == '○'),
-    grid.all_cells.filter(cell => shown[cell] == '◌'),
-  )
+  drawn = Glyphs(@frame_after(""))
+  (drawn.showing('○'), drawn.showing('◌'))
 }
 
 fn App.build(edit self, cell: Cell) -> Text {

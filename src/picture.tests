@@ -1,3 +1,4 @@
+import ./helpers/glyphs { Glyphs, spot_of }
 import ./helpers/positions { add_household, at, with_households }
 import ./rings
 
@@ -39,10 +40,9 @@ test "each level has its own color" {
 fn lane_color(board: Board, cell: Cell) -> Color? {
   var frame = Frame.new((width, height))
   draw_board(edit frame, board)
-  line = frame.runs()[1 + 2 * grid.row_of(cell)]
-    .flat_map(run => run.text.char_list().map(char => (char, run.style.color)))
-  (char, color) = line[1 + 2 * grid.x_of(cell)]
-  if "{char}" == lane_mark { color } else { none }
+  (column, line) = spot_of(cell)
+  (char, style) = Glyphs(frame).drawn_at((column - 1, line))
+  if "{char}" == lane_mark { style.color } else { none }
 }
 
 test "a lane has its owner's color, and yours where both run" {

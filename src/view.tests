@@ -3,6 +3,7 @@ import random { Rng }
 import ./board { Board }
 import ./game { Game }
 import ./grid { Cell }
+import ./helpers/glyphs { Glyphs, Spot, spot_toward }
 import ./helpers/positions {
   add_household, after_both_build, after_building, after_only_rival_builds, after_rival_builds, at,
   five_huts, huts_around, marked, random_yard, reply_clear_of, rings_of_six, six_households,
@@ -35,64 +36,20 @@ fn Seat.press(edit self, keys: Str) -> Text {
   @frame().text()
 }
 
-// Returns the plain, without the side panel.
-fn Seat.plain(self) -> Frame {
-  var frame = Frame.new((picture.width, picture.height))
-  draw_plain(edit frame, @state)
-  frame
+// Returns the part of the screen that has the plain.
+fn Seat.plain(edit self) -> Frame {
+  var plain = Frame.new((picture.width, picture.height))
+  plain.put_frame(0, 0, @frame())
+  plain
 }
+
+fn Seat.glyphs(edit self) -> Glyphs { Glyphs(@plain()) }
 
 // Returns the lines of the side panel.
 fn Seat.panel(edit self) -> List<Text> {
   var frame = @frame()
   for line in 0..picture.height { frame.put(0, line, " ".repeat(picture.width), Style {}) }
   frame.text().lines()[..picture.height].map(line => "{line.trim()}")
-}
-
-// Returns the cells of the plain that show this mark in this color.
-fn Seat.showing(self, mark: Char, color: tui.Color) -> List<Cell> {
-  lines = @plain().runs().map(runs => {
-    runs.flat_map(run => run.text.char_list().map(char => (char, run.style.color)))
-  })
-
-  grid.all_cells.filter(cell => {
-    lines[1 + 2 * grid.row_of(cell)].get(2 + 2 * grid.x_of(cell)) == (mark, color)
-  })
-}
-
-// A character of the plain that's in reverse video. Its place is counted from the first cell.
-data Highlight { column: Int, line: Int, char: Char, color: tui.Color }
-
-fn Seat.highlights(self) -> List<Highlight> {
-  var found = List<Highlight>()
-  for line, runs in @plain().runs() {
-    var column = 0
-    for run in runs {
-      for char in run.text.chars {
-        if run.style.reverse {
-          found.push(Highlight { column: column - 2, line: line - 1, char, color: run.style.color })
-        }
-
-        column += 1
-      }
-    }
-  }
-
-  found
-}
-
-// Returns the cells of the plain that show this mark in reverse video.
-fn Seat.highlighted(self, mark: Str) -> List<Cell> {
-  @highlights().filter(lit => "{lit.char}" == mark).map(lit => at(lit.column / 2, lit.line / 2))
-}
-
-// Returns the cells at the ends of the fence lines that are in reverse video.
-fn Seat.highlighted_fences(self) -> List<Cell> {
-  yellow =
-    Set.of(@highlights().filter(lit => lit.color == :yellow).map(lit => (lit.column, lit.line)))
-  grid.all_cells.filter(cell => grid.adjacent(cell).any(next => {
-    yellow.has((grid.x_of(cell) + grid.x_of(next), grid.row_of(cell) + grid.row_of(next)))
-  }))
 }
 
 fn Seat.wait_for_rival(edit self) {
@@ -242,7 +199,7 @@ test "the household that's highlighted and listed is the one that fuses" {
   var seat = Seat(after_building(marked(two_yards, 'o')))
   _ = seat.build(at(2, 2))
   screen = seat.press("j".repeat(each(0..3)))
-  yard = seat.highlighted(picture.yard_mark)
+  yard = seat.glyphs().highlighted(picture.yard_mark)
   _ = seat.press("\r")
   [fused] = seat.state.game.board.households else panic("expected one household")
   expect fused.yard == yard and screen.contains("> {fused.huts().size} huts")
@@ -296,7 +253,7 @@ test "choosing a household that closes several villages leads to another choice"
 test "the village that's highlighted and listed is the one that fuses" {
   var seat = seat_choosing_a_village()
   screen = seat.press("j".repeat(each(0..3)))
-  green = seat.highlighted(picture.green_mark)
+  green = seat.glyphs().highlighted(picture.green_mark)
   _ = seat.press("\r")
   [fused] = seat.state.game.board.villages else panic("expected one village")
   expect fused.green == green and screen.contains("> {fused.members.size} households")
@@ -336,13 +293,13 @@ test "an offer shows whether a household inside its outline would join the villa
 test "a loose household inside a village's outline doesn't look like a member" {
   var seat = seat_with_five_offers()
   _ = seat.press("jj")
-  expect seat.showing('"', :yellow).size == 11
+  expect seat.glyphs().showing('"', :yellow).size == 11
 
   _ = seat.press("\r")
   expect score.total(seat.state.game.board, :you) == 160
   members = grid.adjacent(at(7, 3)) + [at(7, 3), at(18, 6), at(13, 1), at(15, 1)]
-  expect seat.showing('"', :yellow) == [at(13, 5)]
-  expect seat.showing('=', :magenta) == members.sorted()
+  expect seat.glyphs().showing('"', :yellow) == [at(13, 5)]
+  expect seat.glyphs().showing('=', :magenta) == members.sorted()
 
   seat.go_to(at(13, 5))
   expect seat.panel().has("In no village.")
@@ -355,15 +312,15 @@ test "a loose household inside a village's outline doesn't look like a member" {
 test "the cursor on a green highlights its village as it was on offer" {
   var seat = seat_with_five_offers()
   _ = seat.press("jj")
-  on_offer = seat.highlights().map(lit => (lit.column, lit.line))
+  on_offer = seat.glyphs().highlights().map(((spot, _)) => spot)
   _ = seat.press("\r")
   seat.go_to(at(15, 3))
 
-  expect seat.highlighted("*") == [at(13, 3), at(15, 3), at(16, 4)]
-  expect seat.highlighted_fences() == four_households[6..].sorted()
-  expect seat.highlighted("=").size == 10 and seat.highlighted("\"").is_empty()
-  without_cursor = seat.highlights().filter(lit => lit.char is not '[' | ']')
-  expect without_cursor.map(lit => (lit.column, lit.line)) == on_offer
+  expect seat.glyphs().highlighted("*") == [at(13, 3), at(15, 3), at(16, 4)]
+  expect seat.glyphs().highlighted_fences() == four_households[6..].sorted()
+  expect seat.glyphs().highlighted("=").size == 10 and seat.glyphs().highlighted("\"").is_empty()
+  without_cursor = seat.glyphs().highlights().filter(((_, char)) => char is not '[' | ']')
+  expect without_cursor.map(((spot, _)) => spot) == on_offer
 }
 
 // Returns the huts of several households of any size, one household after another.
@@ -421,9 +378,11 @@ test "the plain highlights just the pieces and the ground that an offer would fu
         households += 1
       }
 
-      expect seat.highlighted_fences() == fused.flat_map(piece => copy piece.huts()).sorted()
-      expect seat.highlighted(picture.yard_mark) == fused.flat_map(piece => piece.yard).sorted()
-      expect seat.highlighted(picture.green_mark) == green
+      expect seat.glyphs().highlighted_fences()
+        == fused.flat_map(piece => copy piece.huts()).sorted()
+      expect seat.glyphs().highlighted(picture.yard_mark)
+        == fused.flat_map(piece => piece.yard).sorted()
+      expect seat.glyphs().highlighted(picture.green_mark) == green
       _ = seat.press(down)
     }
   }
@@ -454,7 +413,8 @@ test "a household is shown as in a village just when it's a member of one" {
       kinds.add((household.owner, is_member))
       for cells in [household.fence.wall, household.yard] {
         seat.go_to(cells[rng.below(cells.size)])
-        expect seat.showing('=', :magenta) == joined and seat.showing('"', :yellow) == loose
+        expect seat.glyphs().showing('=', :magenta) == joined
+          and seat.glyphs().showing('"', :yellow) == loose
         expect seat.panel().has("In a village.") == is_member
         expect seat.panel().has("In no village.") != is_member
       }
@@ -473,30 +433,16 @@ test "the cursor on either player's green highlights just that village's members
     for village in board.villages {
       seat.go_to(village.green[rng.below(village.green.size)])
       members = village.members.map(member => board.households[member])
-      expect seat.highlighted_fences() == members.flat_map(piece => copy piece.huts()).sorted()
-      expect seat.highlighted("=") == members.flat_map(piece => piece.yard).sorted()
-      expect seat.highlighted("*") == village.green and seat.highlighted("\"").is_empty()
+      expect seat.glyphs().highlighted_fences()
+        == members.flat_map(piece => copy piece.huts()).sorted()
+      expect seat.glyphs().highlighted("=") == members.flat_map(piece => piece.yard).sorted()
+      expect seat.glyphs().highlighted("*") == village.green
+        and seat.glyphs().highlighted("\"").is_empty()
       if board.villages.size > 1 { owners.add(village.owner) }
     }
   }
 
   expect owners.size == 2
-}
-
-// The column and the line that are halfway from a cell to the next one.
-type Spot = (Int, Int)
-
-fn spot(cell: Cell, direction: grid.Direction) -> Spot {
-  (2 + 2 * grid.x_of(cell) + direction.dx, 1 + 2 * grid.row_of(cell) + direction.dy)
-}
-
-// Returns the character that the plain has at each spot, and its style.
-fn Seat.drawn_at(self, spots: [Spot]) -> List<(Char, Style)> {
-  lines = @plain().runs().map(runs => {
-    runs.flat_map(run => run.text.char_list().map(char => (char, run.style)))
-  })
-
-  spots.map(((column, line)) => lines[line][column])
 }
 
 const rising = '\u{2571}'
@@ -510,13 +456,18 @@ test "a village's outline gives way to a fence, except while it's highlighted" {
   var seat = Seat(after_both_build(huts, grid.all_cells.filter(cell => grid.x_of(cell) >= 20)))
   expect score.total(seat.state.game.board, :you) == 103
 
-  spots = [spot(at(4, 6), :north_west), spot(at(4, 6), :south_west), spot(at(4, 6), :west)]
+  spots = [
+    spot_toward(at(4, 6), :north_west),
+    spot_toward(at(4, 6), :south_west),
+    spot_toward(at(4, 6), :west),
+  ]
   for _ in 0..2 {
     seat.go_to(at(13, 5))
-    expect seat.drawn_at(spots)
+    expect spots.map(spot => seat.glyphs().drawn_at(spot))
       == [(falling, fence_style), (rising, fence_style), ('│', outline_style)]
     seat.go_to(at(6, 6))
-    expect seat.drawn_at(spots) == [(rising, lit_style), (falling, lit_style), ('│', lit_style)]
+    expect spots.map(spot => seat.glyphs().drawn_at(spot))
+      == [(rising, lit_style), (falling, lit_style), ('│', lit_style)]
   }
 }
 
@@ -524,20 +475,20 @@ fn fence_lines(household: Household) -> List<(Spot, Char)> {
   household.huts().flat_map(hut => grid.Direction.all.filter_map(direction => {
     next = try grid.step(hut, direction)
     if not household.huts().has(next) { return none }
-    (spot(hut, direction), [rising, '─', falling][1 + direction.dx * direction.dy])
+    (spot_toward(hut, direction), [rising, '─', falling][1 + direction.dx * direction.dy])
   }))
 }
 
 fn outline_lines(village: Village) -> List<(Spot, Char)> {
   village.boundary.wall.flat_map(cell => grid.Direction.all.filter_map(direction => {
     if not village.boundary.leads_out(cell, direction) { return none }
-    (spot(cell, direction), [falling, '│', rising][1 + direction.dx * direction.dy])
+    (spot_toward(cell, direction), [falling, '│', rising][1 + direction.dx * direction.dy])
   }))
 }
 
 // Expects the highlighted outline to be whole, each fence wherever that leaves room, and the other
 // outlines everywhere else. `unfused` is a household that's shown on offer or as a plan.
-fn Seat.expect_lines(self, highlighted: Village? = none, unfused: Household? = none) {
+fn Seat.expect_lines(edit self, highlighted: Village? = none, unfused: Household? = none) {
   board = @state.game.board
   var wanted = Map<Spot, (Char, tui.Color)>()
   for (place, char) in board.villages.flat_map(outline_lines) { wanted[place] = (char, :magenta) }
@@ -550,7 +501,11 @@ fn Seat.expect_lines(self, highlighted: Village? = none, unfused: Household? = n
     for (place, char) in outline_lines(village) { wanted[place] = (char, :magenta) }
   }
 
-  expect @drawn_at(wanted.keys()).map(((char, style)) => (char, style.color)) == wanted.values()
+  drawn = @glyphs()
+  for place, look in wanted {
+    (char, style) = drawn.drawn_at(place)
+    expect (char, style.color) == look
+  }
 }
 
 // Checks the plain as it is, with the cursor on each green, and with some offers or plans selected.
@@ -1043,7 +998,7 @@ test "the cursor on a household highlights the ground that it reaches" {
   huts = huts_around(yard)
   var seat = Seat(after_building(huts))
   seat.go_to(yard[0])
-  expect seat.highlighted(picture.held_mark) == grid.all_cells.filter(cell => {
+  expect seat.glyphs().highlighted(picture.held_mark) == grid.all_cells.filter(cell => {
     seat.state.game.board.is_open(cell) and huts.any(hut => grid.distance(hut, cell) <= reach)
   })
 }
@@ -1096,8 +1051,9 @@ test "a whole game on the screen is against the rival that you picked, and hides
 fn Seat.listed_plans(edit self) -> List<Text> { @panel().filter(line => line.contains(" more: ")) }
 
 // Returns the cells that show ○, and those that show ◌.
-fn Seat.marks(self, owner: Player = :you) -> (List<Cell>, List<Cell>) {
-  (@showing('○', picture.player_color(owner)), @showing('◌', picture.player_color(owner)))
+fn Seat.marks(edit self, owner: Player = :you) -> (List<Cell>, List<Cell>) {
+  (drawn, color) = (@glyphs(), picture.player_color(owner))
+  (drawn.showing('○', color), drawn.showing('◌', color))
 }
 
 test "with one hut there are no plans, and Enter does nothing" {
@@ -1121,7 +1077,8 @@ test "p lists your plans, and the plain highlights the one that's selected" {
     ("jjj", 1, at(13, 5)),
   )
   expect seat.press(keys).contains("Your plans: {number} of 3")
-  expect seat.highlighted("\"") == [yard] and seat.highlighted_fences() == huts_around([yard])
+  expect seat.glyphs().highlighted("\"") == [yard]
+    and seat.glyphs().highlighted_fences() == huts_around([yard])
   expect seat.marks() == (huts_around([yard]).filter(hut => not three_huts.has(hut)), [])
   expect seat.press(each(escape, "p")) == before
 }
@@ -1170,11 +1127,11 @@ test "a plan that closes a village highlights its households and its green" {
   _ = seat.press("p")
   expect seat.listed_plans()
     == ["> 6 more: +79 village", "6 more: +76 village", "6 more: +76 village"]
-  expect seat.highlighted_fences() == huts_around([at(9, 3), at(17, 3), at(13, 7)])
-  expect seat.highlighted("*") == [at(12, 4), at(14, 4), at(13, 5)]
-  expect seat.highlighted(picture.held_mark).is_empty()
+  expect seat.glyphs().highlighted_fences() == huts_around([at(9, 3), at(17, 3), at(13, 7)])
+  expect seat.glyphs().highlighted("*") == [at(12, 4), at(14, 4), at(13, 5)]
+  expect seat.glyphs().highlighted(picture.held_mark).is_empty()
   for yard in [at(13, 7), at(12, 6), at(14, 6)] {
-    expect seat.highlighted("\"") == [at(9, 3), at(17, 3), yard]
+    expect seat.glyphs().highlighted("\"") == [at(9, 3), at(17, 3), yard]
     _ = seat.press(down)
   }
 }
@@ -1185,7 +1142,7 @@ test "Tab switches between your plans and the rival's, and selects the first" {
   var seat = Seat(after_both_build(three_huts, rivals_three))
   expect seat.press("pj").contains("tab: rival's plans")
   expect seat.press("\t").contains("Rival's plans: 1 of 3")
-  expect seat.listed_plans()[0] == "> 3 more: +7" and seat.highlighted("\"") == [at(3, 3)]
+  expect seat.listed_plans()[0] == "> 3 more: +7" and seat.glyphs().highlighted("\"") == [at(3, 3)]
   expect seat.marks(:rival) == ([at(1, 3), at(2, 4), at(4, 4)], []) and seat.marks() == ([], [])
   expect seat.press("j\t").contains("Your plans: 1 of 3")
 }
