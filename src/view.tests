@@ -1,81 +1,19 @@
-// A Session runs the view with no terminal.
 import random { Rng }
 import ./board { Board }
 import ./game { Game }
 import ./grid { Cell }
-import ./helpers/glyphs { Glyphs, Spot, spot_toward }
+import ./helpers/glyphs { Spot, spot_toward }
 import ./helpers/positions {
   add_household, after_both_build, after_building, after_only_rival_builds, after_rival_builds, at,
-  five_huts, huts_around, marked, random_yard, reply_clear_of, rings_of_six, six_households,
-  three_huts, two_yards,
+  finished_with, five_huts, four_households, huts_around, marked, near_the_end, random_yard,
+  reply_clear_of, rings_of_six, six_households, three_huts, two_yards, until_a_choice,
+}
+import ./helpers/seats {
+  Seat, any_seat, down, end_by_passing, escape, first_screen, give_up, has_question, left, right,
+  seat_choosing_a_village, seat_with_five_offers, up,
 }
 import ./pieces { Household, Village }
 import ./plans
-
-const up = "\x1b[A"
-const down = "\x1b[B"
-const right = "\x1b[C"
-const left = "\x1b[D"
-const escape = "\x1b"
-
-type Seat { state: App, session: ui.Session }
-
-fn Seat.new(take current: Game = Game.new(:you)) -> Seat {
-  var state = App.new(current, 1)
-  state.turn_to(:plain)
-  Seat { state, session: ui.Session.new((80, 24)) }
-}
-
-fn Seat.frame(edit self) -> Frame {
-  @session.render((edit provider) => with ui.View = edit provider { show(edit @state) })
-}
-
-// Returns the text on the screen after these keys.
-fn Seat.press(edit self, keys: Str) -> Text {
-  @session.send_keys(keys)
-  @frame().text()
-}
-
-// Returns the part of the screen that has the plain.
-fn Seat.plain(edit self) -> Frame {
-  var plain = Frame.new((picture.width, picture.height))
-  plain.put_frame(0, 0, @frame())
-  plain
-}
-
-fn Seat.glyphs(edit self) -> Glyphs { Glyphs(@plain()) }
-
-// Returns the lines of the side panel.
-fn Seat.panel(edit self) -> List<Text> {
-  var frame = @frame()
-  for line in 0..picture.height { frame.put(0, line, " ".repeat(picture.width), Style {}) }
-  frame.text().lines()[..picture.height].map(line => "{line.trim()}")
-}
-
-fn Seat.wait_for_rival(edit self) {
-  while @state.is_rivals_turn() {
-    @session.advance(rival_delay)
-    _ = @press("")
-  }
-}
-
-fn Seat.go_to(edit self, cell: Cell) {
-  _ = @press("k".repeat(grid.row_count) + "j".repeat(grid.row_of(cell)))
-  _ = @press("h".repeat(13) + "l".repeat(grid.x_of(cell) / 2))
-  expect @state.cursor == cell
-}
-
-// Answers y if it's asked.
-fn Seat.pass(edit self) {
-  if @press("s").contains(end_by_passing) { _ = @press("y") }
-}
-
-// Returns the screen as it is before the rival's reply.
-fn Seat.build(edit self, cell: Cell) -> Text {
-  @wait_for_rival()
-  @go_to(cell)
-  @press("\r")
-}
 
 test "the keys reach every cell" {
   var seat = Seat()
@@ -224,13 +162,6 @@ test "offers that don't fit on one page can all be reached" {
   }
 }
 
-fn seat_choosing_a_village() -> Seat {
-  huts = rings_of_six([at(3, 1), at(12, 4), at(9, 1), at(6, 4)])
-  var seat = Seat(after_building(huts[..23]))
-  _ = seat.build(huts[23])
-  seat
-}
-
 test "every village is offered too" {
   var seat = seat_choosing_a_village()
   screen = seat.press("")
@@ -257,18 +188,6 @@ test "the village that's highlighted and listed is the one that fuses" {
   _ = seat.press("\r")
   [fused] = seat.state.game.board.villages else panic("expected one village")
   expect fused.green == green and screen.contains("> {fused.members.size} households")
-}
-
-// The first household stands amid the other three, which can fuse with it or without it.
-const four_households = huts_around([at(13, 5)])
-  + huts_around([at(18, 6)])
-  + huts_around(grid.adjacent(at(7, 3)) + [at(7, 3)])
-  + huts_around([at(13, 1), at(15, 1)])
-
-fn seat_with_five_offers() -> Seat {
-  var seat = Seat(after_building(four_households[..31]))
-  _ = seat.build(four_households[31])
-  seat
 }
 
 test "villages are listed by their points, and the first is selected" {
@@ -341,20 +260,6 @@ fn huts_of_households(edit rng: Rng) -> List<Cell> {
 // Returns most of the cells of a patch, in any order.
 fn huts_in_a_patch(edit rng: Rng) -> List<Cell> {
   rng.sample(grid.all_cells.filter(cell => grid.distance(cell, at(11, 3)) <= 3), 30)
-}
-
-// Builds on these cells until there's a ring to choose. Returns none if there never is, or if the
-// rival gets in the way.
-fn until_a_choice(cells: [Cell]) -> Game? {
-  var current = Game.new(:you)
-  for cell in cells {
-    if not game.may_build(current.board, :you, cell) { return none }
-    current.build(cell)
-    if current.offer_count() > 0 { return current }
-    current.build(try reply_clear_of(cells, current))
-  }
-
-  none
 }
 
 test "the plain highlights just the pieces and the ground that an offer would fuse" {
@@ -596,22 +501,6 @@ test "every fence is whole, except under the outline of a village that's highlig
   expect Set.of(kinds.map(((fence, village, is_newer)) => (fence == village, is_newer))).size == 4
 }
 
-// Returns a finished game, in which the players' only rings are around these yards.
-fn finished_with(yours: [Cell], rivals: [Cell]) -> Game {
-  // The other huts fill the first and last rows in order, so they enclose nothing.
-  var wanted = [
-    huts_around(yours) + grid.all_cells,
-    huts_around(rivals) + grid.all_cells.reversed(),
-  ]
-  var current = Game.new(:you)
-  while current.phase is not :over {
-    cell = wanted[Int(current.turn)].remove(0)
-    if game.may_build(current.board, current.turn, cell) { current.build(cell) }
-  }
-
-  current
-}
-
 test "the last screen has the scores, and names the player with more points" {
   (yours, rivals, your_points, rival_points, words) =
     each((2, 1, 10, 7, "You win!"), (1, 2, 7, 10, "The rival wins."), (1, 1, 7, 7, "It's a tie."))
@@ -655,11 +544,6 @@ test "reading the rules before your first hut doesn't give the rival the first m
   expect seat.press(each("\x1b", "?", "\r", "3")).contains("Your turn")
 }
 
-// Returns the program as it starts.
-fn first_screen() -> Seat {
-  Seat { state: App.new(Game.new(:you), 1), session: ui.Session.new((80, 24)) }
-}
-
 test "reading the rules before the first move keeps the cursor, and a digit starts afresh" {
   var seat = first_screen()
   expect seat.press("").lines()[23] == " q: quit"
@@ -696,8 +580,6 @@ test "the players take turns starting a new game" {
   seat.wait_for_rival()
   expect seat.press("n3y").contains("Your turn")
 }
-
-const give_up = "Give up this game and start another?"
 
 test "picking a rival asks before it gives up an unfinished game" {
   var seat = first_screen()
@@ -783,39 +665,6 @@ test "no keys make the view panic" (choices: List<u8>, is_choosing: Bool) {
   }
 }
 
-// Returns a new game, one with a hut each, or one in which either player has a ring to choose.
-fn any_seat(edit rng: Rng) -> Seat {
-  huts = marked(two_yards, 'o') + [at(2, 2)]
-  Seat(match rng.below(4) {
-    0 => Game.new(:you)
-    1 => after_building([at(0, 0)])
-    2 => after_rival_builds(huts)
-    else => until_a_choice(huts) else panic("nothing was offered")
-  })
-}
-
-// Waits, resizes the window or presses a key, whether or not the screen listens for it. Returns the
-// key, if there was one. Each letter of `favored` makes that key more likely.
-fn Seat.do_anything(edit self, edit rng: Rng, favored: Str = "") -> tui.Event? {
-  letters = "123ynqs? {favored}".char_list()
-  keys: List<tui.Key> = letters.map(char => tui.Key.char(char)) + [:enter, :escape]
-  events = @session.active_events() + keys.map(key => tui.Event.key(key, :plain))
-  var sent: tui.Event? = none
-  match rng.below(8) {
-    0 => @session.resize(if rng.below(3) == 0 { (60, 20) } else { (80, 24) })
-    1 | 2 => @session.advance(300ms)
-    else => sent = events[rng.below(events.size)]
-  }
-
-  if sent is some(event) { @session.send_event(event) }
-  _ = @frame()
-  sent
-}
-
-fn has_question(screen: Str) -> Bool {
-  [give_up, "Leave this game unfinished?", end_by_passing].any(title => screen.contains(title))
-}
-
 test "an unfinished game is lost just when you answer y to a question" {
   set_time_limit(120s)
   var rng = random.new(1), quit = 0, given_up = 0
@@ -883,7 +732,7 @@ test "whenever a game is on screen, going to the rules and back changes nothing"
       if seat.session.has_quit() { break }
       if seat.state.page is not :plain { continue }
 
-      var reader = Seat { state: seat.state, session: ui.Session.new((80, 24)) }
+      var reader = Seat.of(seat.state)
       screen = reader.press("")
       expect reader.press(["?", "n"][rng.below(2)]).contains("esc: back to your game")
       expect reader.press([escape, "?", "\r"][rng.below(3)]) == screen
@@ -1049,12 +898,6 @@ test "a whole game on the screen is against the rival that you picked, and hides
 
 // Returns the plans on this page of the list.
 fn Seat.listed_plans(edit self) -> List<Text> { @panel().filter(line => line.contains(" more: ")) }
-
-// Returns the cells that show ○, and those that show ◌.
-fn Seat.marks(edit self, owner: Player = :you) -> (List<Cell>, List<Cell>) {
-  (drawn, color) = (@glyphs(), picture.player_color(owner))
-  (drawn.showing('○', color), drawn.showing('◌', color))
-}
 
 test "with one hut there are no plans, and Enter does nothing" {
   var seat = Seat(after_building([at(11, 5)]))
@@ -1272,11 +1115,6 @@ test "hundreds of plans are all listed, and the last can be followed" {
 
 // Passing.
 
-// Returns how many huts you have left, and how many the rival has.
-fn Seat.huts_left(self) -> (Int, Int) {
-  (@state.game.side(:you).huts_left, @state.game.side(:rival).huts_left)
-}
-
 test "you can pass on your first turn and the next, and the panel says so until you build" {
   var seat = Seat()
   screen = seat.press("s")
@@ -1419,8 +1257,6 @@ test "the rival's pass ends the game if you have no huts" {
   expect seat.huts_left() == (0, 4)
 }
 
-const end_by_passing = "Pass and end the game?"
-
 test "declining to pass keeps a refusal in the panel, and y starts the rival's usual pause" {
   var seat = Seat(after_only_rival_builds(six_households))
   seat.go_to(at(3, 1))
@@ -1448,23 +1284,6 @@ test "s asks with just one hut left, too" {
 
   var seat = Seat(current)
   expect seat.press("s").contains(end_by_passing) and seat.huts_left() == (1, 4)
-}
-
-// Returns one of your last turns to build, in a game in which you often pass.
-fn near_the_end(edit rng: Rng) -> Game {
-  var current = after_only_rival_builds(six_households.first_items(6 * (3 + rng.below(4))))
-  var turns = List<Game>()
-  while current.phase is not :over {
-    is_yours = current.turn == :you and current.phase is :building
-    if is_yours { turns.push(current) }
-    if is_yours and rng.below(2) == 0 {
-      current.pass()
-    } else {
-      rival.act(edit current, :gentle, edit rng)
-    }
-  }
-
-  rng.choice(turns.last_items(4)) else panic("you had the first turn")
 }
 
 type Sequel = more_huts | rival_had_passed | rival_cant_build | rival_passes_too

@@ -5,6 +5,7 @@ import ../game { Game }
 import ../grid { Cell }
 import ../pieces { Player }
 import ../rings
+import ../rival
 
 pub fn at(x: Int, row: Int) -> Cell { grid.cell_at(x, row) else panic("no cell at {x}, {row}") }
 
@@ -130,3 +131,56 @@ pub const two_yards = """
    o . . o .
   . o o o .
   """
+
+// The first household stands amid the other three, which can fuse with it or without it.
+pub const four_households = huts_around([at(13, 5)])
+  + huts_around([at(18, 6)])
+  + huts_around(grid.adjacent(at(7, 3)) + [at(7, 3)])
+  + huts_around([at(13, 1), at(15, 1)])
+
+// Builds on these cells until there's a ring to choose. Returns none if there never is, or if the
+// rival gets in the way.
+pub fn until_a_choice(cells: [Cell]) -> Game? {
+  var current = Game.new(:you)
+  for cell in cells {
+    if not game.may_build(current.board, :you, cell) { return none }
+    current.build(cell)
+    if current.offer_count() > 0 { return current }
+    current.build(try reply_clear_of(cells, current))
+  }
+
+  none
+}
+
+// Returns a finished game, in which the players' only rings are around these yards.
+pub fn finished_with(yours: [Cell], rivals: [Cell]) -> Game {
+  // The other huts fill the first and last rows in order, so they enclose nothing.
+  var wanted = [
+    huts_around(yours) + grid.all_cells,
+    huts_around(rivals) + grid.all_cells.reversed(),
+  ]
+  var current = Game.new(:you)
+  while current.phase is not :over {
+    cell = wanted[Int(current.turn)].remove(0)
+    if game.may_build(current.board, current.turn, cell) { current.build(cell) }
+  }
+
+  current
+}
+
+// Returns one of your last turns to build, in a game in which you often pass.
+pub fn near_the_end(edit rng: Rng) -> Game {
+  var current = after_only_rival_builds(six_households.first_items(6 * (3 + rng.below(4))))
+  var turns = List<Game>()
+  while current.phase is not :over {
+    is_yours = current.turn == :you and current.phase is :building
+    if is_yours { turns.push(current) }
+    if is_yours and rng.below(2) == 0 {
+      current.pass()
+    } else {
+      rival.act(edit current, :gentle, edit rng)
+    }
+  }
+
+  rng.choice(turns.last_items(4)) else panic("you had the first turn")
+}
