@@ -332,9 +332,18 @@ pub fn App.let_rival_act(edit self) {
   proved require @page is :plain
   claim @cursor == old @cursor and @anchor == old @anchor
 
-  rival.act(edit @game, @skill, edit @rng) catch refusal {
-    panic("the rival's move was refused: {refusal.name}")
-  }
+  skill = @skill
+  @apply_rivals_decision((edit current, edit rng) => {
+    rival.act(edit current, skill, edit rng) catch refusal {
+      panic("the rival's move was refused: {refusal.name}")
+    }
+  })
+}
 
+// `decide` is a parameter so that a test can say where the rival builds.
+fn App.apply_rivals_decision(edit self, decide: fn(edit Game, edit Rng)) {
+  proved require @page is :plain and @is_rivals_turn()
+
+  decide(edit @game, edit @rng)
   @following = @following.after_decision(@game)
 }

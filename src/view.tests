@@ -922,7 +922,7 @@ test "p lists your plans, and the plain highlights the one that's selected" {
   expect seat.press(keys).contains("Your plans: {number} of 3")
   expect seat.glyphs().highlighted("\"") == [yard]
     and seat.glyphs().highlighted_fences() == huts_around([yard])
-  expect seat.marks() == (huts_around([yard]).filter(hut => not three_huts.has(hut)), [])
+  expect seat.marks(:you) == (huts_around([yard]).filter(hut => not three_huts.has(hut)), [])
   expect seat.press(each(escape, "p")) == before
 }
 
@@ -956,7 +956,7 @@ test "plans are listed ten to a page, and a hut that has to wait is marked apart
   var marks = List<(List<Cell>, List<Cell>)>()
   for _ in 0..11 {
     _ = seat.press(down)
-    marks.push(seat.marks())
+    marks.push(seat.marks(:you))
   }
 
   expect seat.listed_plans() == ["4 more: +7", "> 4 more: +7"]
@@ -986,7 +986,7 @@ test "Tab switches between your plans and the rival's, and selects the first" {
   expect seat.press("pj").contains("tab: rival's plans")
   expect seat.press("\t").contains("Rival's plans: 1 of 3")
   expect seat.listed_plans()[0] == "> 3 more: +7" and seat.glyphs().highlighted("\"") == [at(3, 3)]
-  expect seat.marks(:rival) == ([at(1, 3), at(2, 4), at(4, 4)], []) and seat.marks() == ([], [])
+  expect seat.marks(:rival) == ([at(1, 3), at(2, 4), at(4, 4)], []) and seat.marks(:you) == ([], [])
   expect seat.press("j\t").contains("Your plans: 1 of 3")
 }
 
@@ -995,11 +995,11 @@ test "following a plan replaces any other, and its marks are hidden while plans 
   expect seat.press("p").contains("enter: follow")
   _ = seat.press("\rpk")
   second: (List<Cell>, List<Cell>) = ([at(9, 3), at(11, 3), at(8, 4), at(9, 5)], [])
-  expect seat.marks() == second
+  expect seat.marks(:you) == second
   expect seat.press(each("\r", " ")).contains("Your turn.")
-  expect seat.marks() == second and seat.state.cursor == at(9, 3)
+  expect seat.marks(:you) == second and seat.state.cursor == at(9, 3)
   _ = seat.press("p\t")
-  expect seat.marks() == ([], [])
+  expect seat.marks(:you) == ([], [])
 }
 
 test "following ends quietly at Esc on the plain, or at a new game" {
@@ -1008,7 +1008,7 @@ test "following ends quietly at Esc on the plain, or at a new game" {
   expect screen.contains("esc: unfollow") and screen.contains("q: quit")
   _ = seat.press(each(escape, "n2y"))
   seat.wait_for_rival()
-  expect seat.marks() == ([], []) and seat.press("").contains("Your turn.")
+  expect seat.marks(:you) == ([], []) and seat.press("").contains("Your turn.")
 }
 
 // Presses some keys in the list of plans, and then leaves it.
@@ -1045,7 +1045,7 @@ test "in whole games, plans change nothing, and one is followed for as long as i
         }
 
         elsewhere = (tried.side(:you).last_move else panic("you haven't moved")).cell
-        var wanted = seat.marks().0 + [elsewhere]
+        var wanted = seat.marks(:you).0 + [elsewhere]
         if followed is :plan(plan) and rng.below(3) == 0 {
           wanted += plan.household.yard.filter(inner => game.may_build(twin.board, :you, inner))
         }
@@ -1063,10 +1063,10 @@ test "in whole games, plans change nothing, and one is followed for as long as i
       :plan(before) = followed else continue
       listed = plans.all(twin.board, :you, twin.side(:you).huts_left)
       if listed.first_where(plan => plan.has_ring_of(before.household)) is some(plan) {
-        expect seat.marks() == (plan.ready, plan.missing.filter(hut => not plan.ready.has(hut)))
+        expect seat.marks(:you) == (plan.ready, plan.missing.filter(hut => not plan.ready.has(hut)))
       } else {
         has_fused = twin.board.households.any(household => before.has_ring_of(household))
-        expect seat.marks() == ([], []) and (seat.state.following is :spoiled) != has_fused
+        expect seat.marks(:you) == ([], []) and (seat.state.following is :spoiled) != has_fused
         if has_fused { fused += 1 } else { spoiled += 1 }
       }
     }
@@ -1080,7 +1080,8 @@ test "Enter on the rival's plan goes to where you could block it, and you keep y
   var seat = Seat(after_both_build(three_huts, rivals_three))
   expect seat.press("p\rp\t").contains("enter: block")
   expect seat.press(each("\r", " ")).contains("Your turn.") and seat.state.cursor == at(2, 4)
-  expect seat.marks() == ([at(15, 5), at(12, 6), at(14, 6)], []) and seat.marks(:rival) == ([], [])
+  expect seat.marks(:you) == ([at(15, 5), at(12, 6), at(14, 6)], [])
+    and seat.marks(:rival) == ([], [])
 }
 
 test "blocking goes to the first missing hut where you may build" {
@@ -1099,7 +1100,7 @@ test "the list stays up if you can't build on the rival's ring" {
   expect seat.panel().join(" ").contains("You can't build on that ring.")
   expect seat.press(each("jk", "\t\t")) == listed
   _ = seat.press(escape)
-  expect seat.marks() == ([at(12, 6)], []) and seat.state.cursor == at(12, 6)
+  expect seat.marks(:you) == ([at(12, 6)], []) and seat.state.cursor == at(12, 6)
 }
 
 test "hundreds of plans are all listed, and the last can be followed" {
@@ -1109,8 +1110,8 @@ test "hundreds of plans are all listed, and the last can be followed" {
   screen = seat.press("pk")
   expect count > 200 and screen.contains("Your plans: {count} of {count}")
   expect screen.count("> ") == 1 and not screen.contains("…")
-  marks = seat.marks()
-  expect seat.press("\r").contains("Your turn.") and seat.marks() == marks
+  marks = seat.marks(:you)
+  expect seat.press("\r").contains("Your turn.") and seat.marks(:you) == marks
 }
 
 // Passing.
@@ -1215,7 +1216,7 @@ test "your pass ends the game if the rival has no huts, and you stop following y
   expect seat.press("p\r").contains("esc: unfollow")
   screen = seat.press("sy")
   expect screen.contains("Game over. It's a tie.") and screen.contains("You passed.")
-  expect screen.contains("arrows: look around") and seat.marks() == ([], [])
+  expect screen.contains("arrows: look around") and seat.marks(:you) == ([], [])
 }
 
 test "the rival passes after its usual pause, and that replaces the news of its household" {
@@ -1238,7 +1239,7 @@ test "the game ends when you both pass, in either order" {
   panel = seat.panel()
   expect panel.has("Game over. The rival wins.")
   expect panel.has("You passed.") and panel.has("The rival passed.")
-  expect Player.all.map(player => score.total(seat.state.game.board, player)) == [0, 42]
+  expect seat.scores() == [0, 42]
 }
 
 test "the rival's pass ends the game if you have no huts" {

@@ -115,6 +115,10 @@ pub fn after_both_build(yours: [Cell], rivals: [Cell]) -> Game {
   current
 }
 
+// The bottom row and the right edge.
+pub const out_of_the_way =
+  grid.all_cells.filter(cell => grid.row_of(cell) == 10 or grid.x_of(cell) == 24)
+
 // These are on the ring of six around (13, 5).
 pub const three_huts: List<Cell> = [at(11, 5), at(12, 4), at(14, 4)]
 pub const five_huts: List<Cell> = three_huts + [at(15, 5), at(14, 6)]

@@ -7,11 +7,12 @@ import ../game { Game }
 import ../grid { Cell }
 import ../picture
 import ../pieces { Player }
+import ../score
 import ../view
 import ./glyphs { Glyphs }
 import ./positions {
-  after_building, after_rival_builds, at, four_households, marked, rings_of_six, two_yards,
-  until_a_choice,
+  after_building, after_rival_builds, at, four_households, marked, out_of_the_way, rings_of_six,
+  two_yards, until_a_choice,
 }
 
 pub const up = "\x1b[A"
@@ -77,11 +78,20 @@ pub fn Seat.press(edit self, keys: Str) -> Text {
   @frame().text()
 }
 
+pub fn Seat.wait(edit self, time: Duration) {
+  @session.advance(time)
+  _ = @frame()
+}
+
 pub fn Seat.wait_for_rival(edit self) {
-  while @state.is_rivals_turn() {
-    @session.advance(rival_delay)
-    _ = @press("")
-  }
+  while @state.is_rivals_turn() { @wait(rival_delay) }
+}
+
+// Builds for the rival, out of the way unless it's given a cell, and returns the screen.
+pub fn Seat.reply(edit self, wanted: Cell? = none) -> Text {
+  spare = out_of_the_way.first_where(cell => game.may_build(@state.game.board, :rival, cell))
+  app.build_for_rival(edit @state, wanted else spare else panic("the rival has no room"))
+  @press("")
 }
 
 pub fn Seat.go_to(edit self, cell: Cell) {
@@ -135,9 +145,9 @@ pub fn Seat.plain(edit self) -> Frame {
 
 pub fn Seat.glyphs(edit self) -> Glyphs { Glyphs(@plain()) }
 
-// Returns the cells that show ○, and those that show ◌.
-pub fn Seat.marks(edit self, owner: Player = :you) -> (List<Cell>, List<Cell>) {
-  (drawn, color) = (@glyphs(), picture.player_color(owner))
+// Returns the cells that show ○, and those that show ◌, in this player's color if there is one.
+pub fn Seat.marks(edit self, owner: Player? = none) -> (List<Cell>, List<Cell>) {
+  (drawn, color) = (@glyphs(), owner.map(picture.player_color))
   (drawn.showing('○', color), drawn.showing('◌', color))
 }
 
@@ -153,4 +163,8 @@ pub fn Seat.panel(edit self) -> List<Text> {
 // Returns how many huts you have left, and how many the rival has.
 pub fn Seat.huts_left(self) -> (Int, Int) {
   (@state.game.side(:you).huts_left, @state.game.side(:rival).huts_left)
+}
+
+pub fn Seat.scores(self) -> List<Int> {
+  Player.all.map(player => score.total(@state.game.board, player))
 }
