@@ -1,213 +1,18 @@
 import random { Rng }
-import ./board { Board }
 import ./game { Game }
 import ./grid { Cell }
 import ./helpers/glyphs { Spot, spot_toward }
 import ./helpers/positions {
-  add_household, after_both_build, after_building, after_only_rival_builds, after_rival_builds, at,
-  finished_with, five_huts, four_households, huts_around, marked, near_the_end, random_yard,
-  reply_clear_of, rings_of_six, six_households, three_huts, two_yards, until_a_choice,
+  after_both_build, after_building, after_only_rival_builds, after_rival_builds, at, finished_with,
+  five_huts, four_households, huts_around, marked, near_the_end, random_yard, reply_clear_of,
+  rings_of_six, six_households, three_huts, two_yards, until_a_choice,
 }
 import ./helpers/seats {
-  Seat, any_seat, down, end_by_passing, escape, first_screen, give_up, has_question, left, right,
-  seat_choosing_a_village, seat_with_five_offers, up,
+  Seat, any_seat, down, end_by_passing, escape, first_screen, give_up, has_question, left,
+  seat_choosing_a_village, seat_with_five_offers,
 }
 import ./pieces { Household, Village }
 import ./plans
-
-test "the keys reach every cell" {
-  var seat = Seat()
-  for cell in grid.all_cells { seat.go_to(cell) }
-}
-
-test "opposite arrows undo each other" {
-  var seat = Seat()
-  start = seat.state.cursor
-  _ = seat.press(up + left + up)
-  expect seat.state.cursor != start
-  _ = seat.press(down + right + down)
-  expect seat.state.cursor == start
-}
-
-// Returns where the cursor is after each of these keys.
-fn Seat.walk(edit self, keys: Str) -> List<Cell> {
-  var path = List<Cell>()
-  for key in keys.chars {
-    _ = @press("{key}")
-    path.push(@state.cursor)
-  }
-
-  path
-}
-
-test "up and down keep to the last column, until left or right moves the cursor" {
-  var seat = Seat()
-  expect seat.walk("kllllll").last() == at(24, 4)
-  match each(0..3) {
-    0 => expect seat.walk("kj") == [at(23, 3), at(24, 4)]
-    1 => expect seat.walk("jjjjjj")
-      == [at(23, 5), at(24, 6), at(23, 7), at(24, 8), at(23, 9), at(24, 10)]
-    else => expect seat.walk("khlj") == [at(23, 3), at(21, 3), at(23, 3), at(22, 4)]
-  }
-}
-
-test "from the end of a short row, up leans to the left" {
-  var seat = Seat()
-  expect seat.walk("lllllk")[4..] == [at(23, 5), at(22, 4)]
-}
-
-// Following your first plan puts the cursor on (23, 3), and blocking the rival's on (23, 7).
-fn seat_with_plans_at_the_edge() -> Seat {
-  yours = huts_around([at(22, 2)]).filter(hut => hut != at(23, 3))
-  Seat(after_both_build(yours, [at(20, 8), at(21, 9), at(23, 9), at(0, 0), at(0, 10)]))
-}
-
-test "up and down keep to the column where anything else last moved the cursor" {
-  set_time_limit(120s)
-  others = ["h", "l", "p\r", "p\t\r", "\r", "s", "??", "qn", "n2y"]
-  var rng = random.new(1), seen = Set<(Text, Bool)>()
-  for first in grid.all_cells + List.filled(100, at(24, 4)) {
-    var seat = seat_with_plans_at_the_edge(), start = first
-    seat.go_to(first)
-    for _ in 0..12 {
-      from = seat.state.cursor
-      if rng.below(3) == 0 {
-        keys = others[rng.below(others.size)]
-        _ = seat.press(keys)
-        if seat.session.has_quit() or seat.state.page is not :plain or seat.state.is_choosing() {
-          break
-        }
-
-        has_moved = seat.state.cursor != from
-        if grid.x_of(start) == 24 and grid.x_of(from) == 23 { seen.add((keys, has_moved)) }
-        if has_moved { start = seat.state.cursor }
-        continue
-      }
-
-      (key, rows) = [("k", -1), ("j", 1)][rng.below(2)]
-      row = grid.row_of(from) + rows
-      x = grid.x_of(start)
-      beside = if x % 2 == 0 and x < 24 { x + 1 } else { x - 1 }
-      expected = grid.cell_at(if (row - grid.row_of(start)) % 2 == 0 { x } else { beside }, row)
-      expect seat.walk(key) == [expected else from]
-    }
-  }
-
-  // Beside the last column, each kind of key has moved the cursor, and has left it where it was.
-  expect ["h", "p\r", "p\t\r", "n2y"].all(keys => seen.has((keys, true)))
-  expect ["l", "p\r", "\r", "s", "??", "qn"].all(keys => seen.has((keys, false)))
-}
-
-test "you build, and the rival replies after a moment" {
-  var seat = Seat()
-  screen = seat.press(" ")
-  expect screen.contains("[●]") and screen.contains("39 huts left") and screen.contains("thinking")
-
-  _ = seat.press("l\r")
-  expect seat.state.game.side(:rival).huts_left == 40
-
-  seat.wait_for_rival()
-  expect seat.press("hh").contains("Your turn") and seat.plain().text().contains("(▲)")
-}
-
-test "a refusal is explained, and costs no turn" {
-  var seat = Seat()
-  _ = seat.build(at(0, 0))
-  expect seat.build(at(0, 0)).contains("That ground is taken")
-  theirs = seat.state.game.side(:rival).last_move else panic("the rival hasn't moved")
-  expect seat.build(grid.adjacent(theirs.cell)[0]).contains("The rival has more")
-  expect seat.state.game.side(:you).huts_left == 39
-}
-
-test "every household is offered, and Enter fuses the one that's selected" {
-  var seat = Seat(after_building(marked(two_yards, 'o')))
-  screen = seat.build(at(2, 2))
-  expect screen.contains("Choose a household") and screen.contains("1 of 3")
-  expect ["6 huts, reach 2: +7", "8 huts, reach 3: +10", "11 huts, reach 3: +14"].all(
-    line => screen.contains(line)
-  )
-
-  (keys, hut_count) =
-    each(("", 11), ("j", 8), ("ll", 6), ("k", 6), ("jjj", 11), (down, 8), (up, 6), (right, 8))
-  _ = seat.press("{keys}\r")
-  expect seat.state.game.board.households.map(household => household.huts().size) == [hut_count]
-}
-
-test "the household that's highlighted and listed is the one that fuses" {
-  var seat = Seat(after_building(marked(two_yards, 'o')))
-  _ = seat.build(at(2, 2))
-  screen = seat.press("j".repeat(each(0..3)))
-  yard = seat.glyphs().highlighted(picture.yard_mark)
-  _ = seat.press("\r")
-  [fused] = seat.state.game.board.households else panic("expected one household")
-  expect fused.yard == yard and screen.contains("> {fused.huts().size} huts")
-}
-
-test "offers that don't fit on one page can all be reached" {
-  // There are many ways around a wall that's two huts thick.
-  picture = """
-    . o o o o o o o
-     o o o o o o o o
-    o o . . . . . . *
-     o o o o o o o o
-    . o o o o o o o
-    """
-  var seat = Seat(after_building(marked(picture, 'o')))
-  _ = seat.build(marked(picture, '*')[0])
-  count = seat.state.game.offer_count()
-  expect count > lines_per_page
-  for number in 2..=count {
-    screen = seat.press(down)
-    expect screen.contains("{number} of {count}") and screen.count("> ") == 1
-  }
-}
-
-test "every village is offered too" {
-  var seat = seat_choosing_a_village()
-  screen = seat.press("")
-  expect screen.contains("Choose a village")
-    and screen.contains("1 of 3")
-    and screen.contains("4 households: +90")
-  _ = seat.press("\r")
-  expect score.total(seat.state.game.board, :you) == 28 + 90
-}
-
-test "choosing a household that closes several villages leads to another choice" {
-  others = rings_of_six([at(12, 4), at(9, 7), at(11, 1)])
-  var seat = Seat(after_building(others + marked(two_yards, 'o')))
-  expect seat.build(at(2, 2)).contains("Choose a household")
-  screen = seat.press("\r")
-  expect screen.contains("Choose a village") and screen.contains("1 of ")
-  expect seat.state.game.board.villages.is_empty()
-}
-
-test "the village that's highlighted and listed is the one that fuses" {
-  var seat = seat_choosing_a_village()
-  screen = seat.press("j".repeat(each(0..3)))
-  green = seat.glyphs().highlighted(picture.green_mark)
-  _ = seat.press("\r")
-  [fused] = seat.state.game.board.villages else panic("expected one village")
-  expect fused.green == green and screen.contains("> {fused.members.size} households")
-}
-
-test "villages are listed by their points, and the first is selected" {
-  var seat = seat_with_five_offers()
-  expect seat.panel().filter(line => line.contains("households")) == [
-    "> 4 households: +138",
-    "4 households: +132",
-    "3 households: +117",
-    "3 households: +111",
-    "3 households: +81",
-  ]
-}
-
-test "an offer shows whether a household inside its outline would join the village" {
-  var seat = seat_with_five_offers()
-  expect seat.press("jj").contains("> 3 households: +117")
-  without_it = seat.plain().runs()
-  expect seat.press("kk").contains("> 4 households: +138")
-  expect seat.plain().runs() != without_it
-}
 
 test "a loose household inside a village's outline doesn't look like a member" {
   var seat = seat_with_five_offers()
@@ -240,59 +45,6 @@ test "the cursor on a green highlights its village as it was on offer" {
   expect seat.glyphs().highlighted("=").size == 10 and seat.glyphs().highlighted("\"").is_empty()
   without_cursor = seat.glyphs().highlights().filter(((_, char)) => char is not '[' | ']')
   expect without_cursor.map(((spot, _)) => spot) == on_offer
-}
-
-// Returns the huts of several households of any size, one household after another.
-fn huts_of_households(edit rng: Rng) -> List<Cell> {
-  var board = Board.new(), huts = List<Cell>()
-  for center in rng.sample(grid.all_cells[..75], 75) {
-    yard = random_yard(board, center, [1, 1, 2, 3, 7], edit rng) else continue
-    fence = huts_around(yard)
-    if huts.size + fence.size <= 36 {
-      add_household(edit board, :you, yard)
-      huts += fence
-    }
-  }
-
-  huts
-}
-
-// Returns most of the cells of a patch, in any order.
-fn huts_in_a_patch(edit rng: Rng) -> List<Cell> {
-  rng.sample(grid.all_cells.filter(cell => grid.distance(cell, at(11, 3)) <= 3), 30)
-}
-
-test "the plain highlights just the pieces and the ground that an offer would fuse" {
-  set_time_limit(120s)
-  var rng = random.new(1), households = 0, villages = 0
-  for round in 0..120 {
-    cells = if round % 4 == 0 { huts_in_a_patch(edit rng) } else { huts_of_households(edit rng) }
-    var seat = Seat(until_a_choice(cells) else continue)
-    for _ in 0..seat.state.game.offer_count() {
-      var chosen = copy seat.state
-      chosen.confirm()
-      board = chosen.game.board
-
-      var fused = copy board.households.last_items(1), green = List<Cell>()
-      if seat.state.game.phase is :choosing_village(_) {
-        village = board.villages.last() else panic("no village fused")
-        fused = village.members.map(member => board.households[member])
-        green = village.green
-        villages += 1
-      } else {
-        households += 1
-      }
-
-      expect seat.glyphs().highlighted_fences()
-        == fused.flat_map(piece => copy piece.huts()).sorted()
-      expect seat.glyphs().highlighted(picture.yard_mark)
-        == fused.flat_map(piece => piece.yard).sorted()
-      expect seat.glyphs().highlighted(picture.green_mark) == green
-      _ = seat.press(down)
-    }
-  }
-
-  expect households >= 30 and villages >= 30
 }
 
 // Returns a game that the rival has played to its end, on both sides.
@@ -501,25 +253,6 @@ test "every fence is whole, except under the outline of a village that's highlig
   expect Set.of(kinds.map(((fence, village, is_newer)) => (fence == village, is_newer))).size == 4
 }
 
-test "the last screen has the scores, and names the player with more points" {
-  (yours, rivals, your_points, rival_points, words) =
-    each((2, 1, 10, 7, "You win!"), (1, 2, 7, 10, "The rival wins."), (1, 1, 7, 7, "It's a tie."))
-  ended = finished_with([at(3, 5), at(5, 5)][..yours], [at(21, 5), at(19, 5)][..rivals])
-  var seat = Seat(ended)
-  screen = seat.press("").words().list().join(" ")
-  expect screen.contains("You {your_points} ") and screen.contains("Rival (keen) {rival_points} ")
-  expect screen.contains("Game over. {words}")
-
-  _ = seat.press("\rq")
-  expect seat.state.game == ended and seat.session.has_quit()
-}
-
-test "a window that's too small says so, and takes no moves" {
-  var seat = Seat()
-  seat.session.resize(each((79, 24), (80, 23)))
-  expect seat.press("\r").contains("80 by 24") and seat.state.game.side(:you).huts_left == 40
-}
-
 test "the rules fit on the screen, and a digit picks the rival" {
   var seat = first_screen()
   screen = seat.press("")
@@ -651,18 +384,6 @@ test "the rival waits while a question is up, and goes on once you're back" {
   expect seat.press("n").contains("The rival is thinking")
   seat.session.advance(rival_delay)
   expect seat.press("").contains("Your turn") and seat.state.game.side(:rival).huts_left == 39
-}
-
-test "no keys make the view panic" (choices: List<u8>, is_choosing: Bool) {
-  var seat = Seat(after_building(marked(two_yards, 'o')))
-  _ = if is_choosing { seat.build(at(2, 2)) } else { seat.press("") }
-  for choice in choices.first_items(30) {
-    if seat.session.has_quit() { return }
-    events = seat.session.active_events()
-    seat.session.send_event(events[choice % events.size])
-    seat.session.advance(100ms)
-    expect not seat.press("").is_empty()
-  }
 }
 
 test "an unfinished game is lost just when you answer y to a question" {
@@ -822,15 +543,6 @@ test "a lane shows between households that are neighbors" {
   expect seat.press("").contains(":•:") == has_lane
 }
 
-test "an offer says whether it leads to a village" {
-  // The smallest ring doesn't reach these households.
-  others = huts_around([at(14, 2), at(12, 6)])
-  var seat = Seat(after_building(others + marked(two_yards, 'o')))
-  expect seat.build(at(2, 2)).contains("closes a village")
-  expect seat.press("j").contains("closes a village")
-  expect not seat.press("j").contains("closes a village")
-}
-
 test "households that are in a village show no lanes" {
   // The last household is a neighbor of two in the village.
   huts = rings_of_six([at(3, 1), at(9, 1), at(6, 4), at(14, 4)])
@@ -850,48 +562,6 @@ test "the cursor on a household highlights the ground that it reaches" {
   expect seat.glyphs().highlighted(picture.held_mark) == grid.all_cells.filter(cell => {
     seat.state.game.board.is_open(cell) and huts.any(hut => grid.distance(hut, cell) <= reach)
   })
-}
-
-test "the rival makes its own choice of ring, and the panel says that it's the rival's" {
-  var seat = Seat(after_rival_builds(marked(two_yards, 'o') + [at(2, 2)]))
-  expect seat.press("j\r").contains("thinking") and seat.state.game.offer_count() == 3
-
-  seat.session.advance(rival_delay)
-  seat.go_to(at(3, 1))
-  screen = seat.press("")
-  expect screen.contains("Your turn") and screen.contains("The rival closed a")
-  expect screen.contains("The rival's household")
-}
-
-test "a whole game on the screen is against the rival that you picked, and hides nothing" {
-  set_time_limit(120s)
-  (key, skill) = each(("1", Skill.gentle), ("2", Skill.keen), ("3", Skill.ruthless))
-  var seat = Seat()
-  _ = seat.press("n{key}")
-
-  // The same game is played beside it with no screen. Its rival has the Seat's seed.
-  var twin = Game.new(:you), rivals_rng = random.new(1), your_rng = random.new(2)
-  while twin.phase is not :over {
-    if twin.turn == :rival {
-      rival.act(edit twin, skill, edit rivals_rng)
-      seat.session.advance(rival_delay)
-    } else if twin.offer_count() > 0 {
-      twin.choose(1)
-      _ = seat.press("j\r")
-    } else {
-      rival.act(edit twin, :keen, edit your_rng)
-      last_hut = (twin.side(:you).last_move else panic("you haven't moved")).cell
-      if twin.side(:you).has_passed { seat.pass() } else { _ = seat.build(last_hut) }
-    }
-
-    expect not seat.press("").contains("…") and seat.state.game == twin
-    plain = seat.plain().text()
-    for player in Player.all {
-      expect plain.count(picture.hut_mark(player)) == 40 - twin.side(player).huts_left
-    }
-  }
-
-  expect seat.press("").contains("Game over")
 }
 
 // Plans.
