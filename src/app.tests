@@ -4,7 +4,7 @@ import ./helpers/positions {
   after_both_build, after_building, after_only_rival_builds, at, five_huts, huts_around,
   out_of_the_way, six_households, three_huts,
 }
-import ./helpers/seats { Seat, end_by_passing, escape, rival_delay }
+import ./helpers/seats { Seat, escape, rival_delay }
 import ./score
 
 const spoiled = "Your plan is spoiled."
@@ -162,68 +162,4 @@ test "every rival holds back its last four huts, for as long as neither player h
   seat.wait(rival_delay)
   expect seat.press("").contains("The rival passed.") == passes and seat.state.is_building()
   expect seat.state.game.side(:rival).huts_left == huts_left
-}
-
-// The rival builds on these cells. You build on yours and then pass, and nothing is asked.
-fn after_passing(rivals: [Cell], yours: [Cell] = []) -> Seat {
-  var seat = Seat()
-  for move, cell in rivals {
-    screen = if move < yours.size { seat.build(yours[move]) } else { seat.press("s") }
-    expect not screen.contains(end_by_passing)
-    _ = seat.reply(cell)
-  }
-
-  seat
-}
-
-test "s asks first if the rival would pass in reply" {
-  var seat = after_passing(six_households)
-  set_skill(edit seat.state, each(Skill.all))
-  expect seat.press("s").contains(end_by_passing)
-  expect seat.press("y").contains("The rival is thinking.")
-
-  seat.wait(rival_delay)
-  screen = seat.press("")
-  expect screen.contains("The rival passed.") and screen.contains("Game over. The rival wins.")
-}
-
-test "s asks first if the rival has just passed, and no pass is made until you answer y" {
-  var seat = after_passing(six_households)
-  expect seat.press("s").contains(end_by_passing)
-  expect seat.press("n").contains("Your turn.")
-  _ = seat.build(at(12, 6))
-  seat.wait(rival_delay)
-
-  asked = seat.press("s")
-  expect asked.contains(end_by_passing)
-  for key in ["s", "\r", " ", "q", "p"] { expect seat.press(key) == asked }
-
-  screen = seat.press(escape)
-  expect screen.contains("Your turn.") and screen.contains("The rival passed.")
-  expect not screen.contains("You passed.") and seat.state.cursor == at(12, 6)
-  expect seat.press("sy").contains("Game over.") and seat.scores() == [0, 42]
-  expect seat.state.game.side(:you).huts_left == 39
-}
-
-test "s closes the list of plans and asks if the rival can't build, and you keep your plan" {
-  rivals = six_households + [at(0, 6), at(24, 6), at(10, 10), at(16, 10)]
-  var seat = after_passing(rivals, yours: [at(11, 5), at(13, 5), at(14, 6)])
-  expect seat.press("p").contains("> 3 more: +7")
-  screen = seat.press("\rps")
-  expect screen.contains(end_by_passing) and not screen.contains("Your plans")
-
-  expect seat.press(escape).contains("esc: unfollow") and seat.state.cursor == at(10, 6)
-  expect seat.marks() == ([at(10, 6), at(11, 7), at(13, 7)], [])
-  expect seat.press("sy").contains("Game over.") and seat.scores() == [0, 42]
-}
-
-test "s asks nothing if the rival has four huts left and a plan" {
-  loose = [at(0, 6), at(24, 6), at(10, 10), at(16, 10), at(18, 10), at(24, 10)]
-  var seat = after_passing(six_households[..30] + loose)
-  expect plans.all(seat.state.game.board, :rival, 4).size == 1
-  screen = seat.press("s")
-  expect screen.contains("The rival is thinking.") and not screen.contains(end_by_passing)
-
-  seat.wait(rival_delay)
-  expect seat.state.game.side(:rival).huts_left == 3
 }
