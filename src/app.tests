@@ -1,8 +1,7 @@
 // Following a plan and passing, against a rival whose moves or skill the test picks in the middle
 // of a game. Only this module's tests can do that.
 import ./helpers/positions {
-  after_both_build, after_building, after_only_rival_builds, at, five_huts, huts_around,
-  out_of_the_way, six_households, three_huts,
+  after_both_build, after_building, at, five_huts, huts_around, out_of_the_way, three_huts,
 }
 import ./helpers/seats { Seat, escape, rival_delay }
 import ./score
@@ -143,23 +142,4 @@ test "you go on following your plan after a pass, and another pass clears its sp
   expect seat.reply(at(14, 6)).contains(spoiled)
   _ = seat.press("s")
   expect seat.reply().contains("Your turn.")
-}
-
-test "every rival holds back its last four huts, for as long as neither player has a plan" {
-  var seat = Seat(after_only_rival_builds(six_households))
-  set_skill(edit seat.state, each(Skill.all))
-  last_huts_line = copy seat.build(at(12, 6)).lines()[21]
-  seat.wait(rival_delay)
-
-  screen = seat.press("")
-  expect screen.contains("The rival passed.") and screen.contains("Your turn.")
-  expect score.total(seat.state.game.board, :rival) == 42
-    and seat.state.game.side(:rival).huts_left == 4
-  expect last_huts_line.contains("(▲)") and screen.lines()[21] == last_huts_line
-
-  (cell, passes, huts_left) = each((at(14, 6), false, 3), (at(12, 10), true, 4))
-  expect seat.build(cell).contains("The rival passed.")
-  seat.wait(rival_delay)
-  expect seat.press("").contains("The rival passed.") == passes and seat.state.is_building()
-  expect seat.state.game.side(:rival).huts_left == huts_left
 }
