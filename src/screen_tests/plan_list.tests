@@ -1,14 +1,15 @@
-import random { Rng }
-import ./game { Game }
-import ./grid { Cell }
-import ./helpers/positions {
+// Listing either player's plans, and blocking the rival's.
+import ../game { Game }
+import ../grid { Cell }
+import ../helpers/positions {
   after_both_build, after_building, at, finished_with, five_huts, huts_around, marked, rings_of_six,
   three_huts, two_yards, until_a_choice,
 }
-import ./helpers/seats { Seat, down, escape, left }
-import ./plans
+import ../helpers/seats { Seat, down, escape, left }
+import ../picture
+import ../plans
 
-// Plans.
+const rivals_three: List<Cell> = [at(2, 2), at(4, 2), at(5, 3)]
 
 // Returns the plans on this page of the list.
 fn Seat.listed_plans(edit self) -> List<Text> { @panel().filter(line => line.contains(" more: ")) }
@@ -93,7 +94,16 @@ test "a plan that closes a village highlights its households and its green" {
   }
 }
 
-const rivals_three: List<Cell> = [at(2, 2), at(4, 2), at(5, 3)]
+test "hundreds of plans are all listed, and the last can be followed" {
+  var seat =
+    Seat(after_building(grid.all_cells.filter(cell => grid.distance(cell, at(11, 3)) <= 2)))
+  count = plans.all(seat.state.game.board, :you, 21).size
+  screen = seat.press("pk")
+  expect count > 200 and screen.contains("Your plans: {count} of {count}")
+  expect screen.count("> ") == 1 and not screen.contains("…")
+  marks = seat.marks(:you)
+  expect seat.press("\r").contains("Your turn.") and seat.marks(:you) == marks
+}
 
 test "Tab switches between your plans and the rival's, and selects the first" {
   var seat = Seat(after_both_build(three_huts, rivals_three))
@@ -102,91 +112,6 @@ test "Tab switches between your plans and the rival's, and selects the first" {
   expect seat.listed_plans()[0] == "> 3 more: +7" and seat.glyphs().highlighted("\"") == [at(3, 3)]
   expect seat.marks(:rival) == ([at(1, 3), at(2, 4), at(4, 4)], []) and seat.marks(:you) == ([], [])
   expect seat.press("j\t").contains("Your plans: 1 of 3")
-}
-
-test "following a plan replaces any other, and its marks are hidden while plans are listed" {
-  var seat = Seat(after_building(three_huts))
-  expect seat.press("p").contains("enter: follow")
-  _ = seat.press("\rpk")
-  second: (List<Cell>, List<Cell>) = ([at(9, 3), at(11, 3), at(8, 4), at(9, 5)], [])
-  expect seat.marks(:you) == second
-  expect seat.press(each("\r", " ")).contains("Your turn.")
-  expect seat.marks(:you) == second and seat.state.cursor == at(9, 3)
-  _ = seat.press("p\t")
-  expect seat.marks(:you) == ([], [])
-}
-
-test "following ends quietly at Esc on the plain, or at a new game" {
-  var seat = Seat(after_building(three_huts))
-  screen = seat.press(each("p\r", "p\r\r"))
-  expect screen.contains("esc: unfollow") and screen.contains("q: quit")
-  _ = seat.press(each(escape, "n2y"))
-  seat.wait_for_rival()
-  expect seat.marks(:you) == ([], []) and seat.press("").contains("Your turn.")
-}
-
-// Presses some keys in the list of plans, and then leaves it.
-fn Seat.browse(edit self, edit rng: Rng) {
-  _ = @press("p")
-  while @state.page is :plans(_) {
-    expect not @press(["j", "j", "k", "\t", "\r", " ", "p", escape][rng.below(8)]).contains("…")
-  }
-}
-
-test "in whole games, plans change nothing, and one is followed for as long as it's a plan" {
-  set_time_limit(120s)
-  var rng = random.new(1), fused = 0, spoiled = 0
-  for _ in 0..6 {
-    // The same game is played beside it with no plans. Its rival has the Seat's seed.
-    var seat = Seat(), twin = Game.new(:you), rivals_rng = random.new(1)
-    while twin.phase is not :over {
-      if seat.state.is_building() and rng.below(2) == 0 { seat.browse(edit rng) }
-      followed = copy seat.state.following
-      if twin.turn == :rival {
-        while twin.turn == :rival and twin.phase is not :over {
-          rival.act(edit twin, :keen, edit rivals_rng)
-        }
-
-        seat.wait_for_rival()
-      } else {
-        var tried = copy twin
-        rival.act(edit tried, :gentle, edit rng)
-        if tried.side(:you).has_passed {
-          twin.pass()
-          seat.pass()
-          expect seat.state.game == twin and followed is not :plan(_)
-          continue
-        }
-
-        elsewhere = (tried.side(:you).last_move else panic("you haven't moved")).cell
-        var wanted = seat.marks(:you).0 + [elsewhere]
-        if followed is :plan(plan) and rng.below(3) == 0 {
-          wanted += plan.household.yard.filter(inner => game.may_build(twin.board, :you, inner))
-        }
-
-        cell = wanted[rng.below(wanted.size)]
-        twin.build(cell)
-        _ = seat.build(cell)
-        while twin.offer_count() > 0 {
-          twin.choose(seat.state.offer)
-          _ = seat.press("\r")
-        }
-      }
-
-      expect seat.state.game == twin
-      :plan(before) = followed else continue
-      listed = plans.all(twin.board, :you, twin.side(:you).huts_left)
-      if listed.first_where(plan => plan.has_ring_of(before.household)) is some(plan) {
-        expect seat.marks(:you) == (plan.ready, plan.missing.filter(hut => not plan.ready.has(hut)))
-      } else {
-        has_fused = twin.board.households.any(household => before.has_ring_of(household))
-        expect seat.marks(:you) == ([], []) and (seat.state.following is :spoiled) != has_fused
-        if has_fused { fused += 1 } else { spoiled += 1 }
-      }
-    }
-  }
-
-  expect fused >= 10 and spoiled >= 5
 }
 
 // The first missing hut is at (1, 3), but the rival's hut at (2, 2) outnumbers you there.
@@ -216,16 +141,3 @@ test "the list stays up if you can't build on the rival's ring" {
   _ = seat.press(escape)
   expect seat.marks(:you) == ([at(12, 6)], []) and seat.state.cursor == at(12, 6)
 }
-
-test "hundreds of plans are all listed, and the last can be followed" {
-  var seat =
-    Seat(after_building(grid.all_cells.filter(cell => grid.distance(cell, at(11, 3)) <= 2)))
-  count = plans.all(seat.state.game.board, :you, 21).size
-  screen = seat.press("pk")
-  expect count > 200 and screen.contains("Your plans: {count} of {count}")
-  expect screen.count("> ") == 1 and not screen.contains("…")
-  marks = seat.marks(:you)
-  expect seat.press("\r").contains("Your turn.") and seat.marks(:you) == marks
-}
-
-// Passing.
