@@ -2,6 +2,7 @@
 import sockets { FakeSignals }
 import system { FakeEnv, FakeLog, FakeStdin, FakeStdout }
 import unix { FakeTerminal }
+import extra/tui
 
 with Env = FakeEnv.new(),
   Log = FakeLog.new(),
@@ -9,6 +10,14 @@ with Env = FakeEnv.new(),
   Stdin = FakeStdin { input: [], stays_open: true },
   Stdout, Console = FakeStdout.new(),
   Terminal = FakeTerminal.new()
+
+// Returns what was on the screen just before the program put the terminal back.
+fn last_screen() -> Text {
+  output = Stdout.out
+  var pane = tui.Pane.new(80, 24, 0)
+  _ = pane.push(output.cut_bytes("\x1b[?1049l").0)
+  pane.frame(0).text()
+}
 
 test "q quits, and the terminal is put back" {
   // If the q were lost, the program would rightly keep running.
@@ -20,10 +29,27 @@ test "q quits, and the terminal is put back" {
 }
 
 test "Ctrl-C quits at once on every page, and isn't a success" {
+  set_time_limit(120s)
   run_as_written()
-  keys = each("", "2 ", "2 ?", "2 q", "2 ?1")
-  Stdin.after(1s, "{keys}\x03")
-  expect main() == 130
+
+  // At each comma, you wait for the rival. It has too few huts to outlast 41 passes.
+  (keys, words) = each(
+    ("", "Pick a rival"),
+    ("2 ", "Your hut."),
+    ("2 ?", "esc: back to your game"),
+    ("2 ,p", "You have no plans."),
+    ("2 q", "Leave this game unfinished?"),
+    ("2 ?1", "Give up this game and start another?"),
+    ("2" + ",s".repeat(41), "Pass and end the game?"),
+  )
+  var delay = 0s
+  for burst in keys.split(',') {
+    delay += 1s
+    if not burst.is_empty() { Stdin.after(delay, burst) }
+  }
+
+  Stdin.after(delay + 100ms, "\x03")
+  expect main() == 130 and last_screen().contains(words)
 }
 
 test "the terminal is put back after SIGTERM" {

@@ -11,8 +11,8 @@ import ../score
 import ../view
 import ./glyphs { Glyphs }
 import ./positions {
-  after_building, after_rival_builds, at, four_households, marked, out_of_the_way, rings_of_six,
-  two_yards, until_a_choice,
+  after_both_build, after_building, after_rival_builds, at, four_households, marked, out_of_the_way,
+  rings_of_six, three_huts, two_yards, until_a_choice,
 }
 
 pub const up = "\x1b[A"
@@ -45,6 +45,11 @@ pub fn Seat.new(take current: Game = Game.new(:you)) -> Seat {
 
 // Returns the program as it starts.
 pub fn first_screen() -> Seat { Seat.of(App.new(Game.new(:you), 1)) }
+
+// It's your turn, and both players have plans.
+pub fn seat_with_three_huts_each() -> Seat {
+  Seat(after_both_build(three_huts, [at(2, 2), at(4, 2), at(15, 7)]))
+}
 
 pub fn seat_choosing_a_village() -> Seat {
   huts = rings_of_six([at(3, 1), at(12, 4), at(9, 1), at(6, 4)])
@@ -157,6 +162,8 @@ pub fn Seat.panel(edit self) -> List<Text> {
   for line in 0..picture.height { frame.put(0, line, " ".repeat(picture.width), Style {}) }
   frame.text().lines()[..picture.height].map(line => "{line.trim()}")
 }
+
+pub fn Seat.help_line(edit self) -> Text { copy @press("").lines()[23] }
 
 // Looking at the game.
 

@@ -4,9 +4,21 @@ import ../grid
 import ../helpers/positions {
   after_both_build, after_building, at, huts_around, marked, rings_of_six, two_yards,
 }
-import ../helpers/seats { Seat }
+import ../helpers/seats { Seat, seat_with_three_huts_each }
 import ../hints
 import ../score
+
+test "the panel counts the neighbors of open ground, and says whose a hut is" {
+  var seat = seat_with_three_huts_each()
+  (cell, words) = each(
+    (at(13, 5), "Neighbors here: 3 yours, 0 the rival's."),
+    (at(3, 3), "Neighbors here: 0 yours, 2 the rival's."),
+    (at(11, 5), "Your hut."),
+    (at(15, 7), "The rival's hut."),
+  )
+  seat.go_to(cell)
+  expect seat.panel().join(" ").contains(words)
+}
 
 test "the panel says what a hut would close, and then what it closed" {
   huts = huts_around([at(3, 1)])

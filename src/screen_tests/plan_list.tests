@@ -1,11 +1,12 @@
 // Listing either player's plans, and blocking the rival's.
+import extra/tui
 import ../game { Game }
 import ../grid { Cell }
 import ../helpers/positions {
   after_both_build, after_building, at, finished_with, five_huts, huts_around, marked, rings_of_six,
   three_huts, two_yards, until_a_choice,
 }
-import ../helpers/seats { Seat, down, escape, left }
+import ../helpers/seats { Seat, down, escape, left, seat_with_three_huts_each }
 import ../picture
 import ../plans
 
@@ -103,6 +104,17 @@ test "hundreds of plans are all listed, and the last can be followed" {
   expect screen.count("> ") == 1 and not screen.contains("…")
   marks = seat.marks(:you)
   expect seat.press("\r").contains("Your turn.") and seat.marks(:you) == marks
+}
+
+test "under a list of plans, the panel explains the marks in their owner's color" {
+  var seat = seat_with_three_huts_each()
+  (keys, color) = each(("p", tui.Color.cyan), ("p\t", tui.Color.red))
+  _ = seat.press(keys)
+  legend: List<Text> = ["○ can come first", "◌ has to wait"]
+  expect seat.panel().filter(line => not line.is_empty()).last_items(2) == legend
+
+  runs = seat.frame().runs().flat_map(line => line.filter(run => run.style.color == color))
+  expect legend.all(words => runs.any(run => run.text.contains(words)))
 }
 
 test "Tab switches between your plans and the rival's, and selects the first" {

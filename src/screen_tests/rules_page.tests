@@ -55,9 +55,10 @@ test "reading the rules before your first hut doesn't give the rival the first m
 
 test "reading the rules before the first move keeps the cursor, and a digit starts afresh" {
   var seat = first_screen()
-  expect seat.press("").lines()[23] == " q: quit"
+  expect seat.help_line() == " q: quit"
   (there, back) = each(("?", escape), ("?", "?"), ("n", "\r"))
-  expect seat.press("2hhhkk{there}").lines()[23].contains("esc: back to your game")
+  _ = seat.press("2hhhkk{there}")
+  expect seat.help_line() == " esc: back to your game   q: quit"
   expect seat.press(back).contains("Your turn.") and seat.state.cursor == at(7, 3)
 
   screen = seat.press("?3")

@@ -1,11 +1,12 @@
 // Taking turns with the rival, from the first hut to the last screen, in a window of any size.
 import random
+import extra/tui { Frame }
 import ../game { Game }
 import ../grid
 import ../helpers/positions {
   after_building, after_rival_builds, at, finished_with, marked, two_yards,
 }
-import ../helpers/seats { Seat, rival_delay }
+import ../helpers/seats { Seat, rival_delay, seat_with_three_huts_each }
 import ../picture
 import ../pieces { Player }
 import ../rival { Skill }
@@ -59,6 +60,34 @@ test "a window that's too small says so, and takes no moves" {
   var seat = Seat()
   seat.session.resize(each((79, 24), (80, 23)))
   expect seat.press("\r").contains("80 by 24") and seat.state.game.side(:you).huts_left == 40
+}
+
+test "the rival waits while the window is too small" {
+  var seat = seat_with_three_huts_each()
+  _ = seat.press("s")
+  seat.session.resize((79, 24))
+  expect seat.press("").trim()
+    == "The plain needs a window of 80 by 24. Enlarge this one, or press q to quit."
+
+  seat.wait(3s)
+  seat.session.resize((80, 24))
+  expect seat.panel().has("The rival is thinking.") and seat.huts_left() == (37, 37)
+  seat.wait(rival_delay)
+  expect seat.huts_left() == (37, 36)
+}
+
+test "a larger window has the same screen in its middle" {
+  var seat = seat_with_three_huts_each(), expected = Frame.new((120, 40))
+  expected.put_frame(20, 8, seat.frame())
+  seat.session.resize((120, 40))
+  expect seat.frame().runs() == expected.runs()
+}
+
+test "on the plain, Tab, the digits and y do nothing" {
+  var seat = seat_with_three_huts_each()
+  before = seat.frame().runs()
+  _ = seat.press(each("\t", "1", "2", "3", "y"))
+  expect seat.frame().runs() == before
 }
 
 test "no keys make the view panic" (choices: List<u8>, is_choosing: Bool) {
