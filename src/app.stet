@@ -20,14 +20,15 @@ pub data PlanList {
 // Returns none if the list is empty.
 pub fn PlanList.selection(self) -> read Plan? { @plans.get(@selected) }
 
+// What you're asked about before it's done, since it would end your game.
+pub type Question = quit | new_game(Skill) | pass
+
 pub type Page =
   | welcome  // the rules, before any game has been on screen
   | rules
   | plain
   | plans(PlanList)
-  | confirm_quit
-  | confirm_new_game(Skill)
-  | confirm_pass
+  | question(Question)
 
 // `spoiled` lasts until you next build, pass or follow a plan.
 pub type Following = nothing | plan(Plan) | spoiled
@@ -61,7 +62,7 @@ pub type App {
   }
 
   // You're asked about a pass only if it would end the game.
-  claim if @page is :confirm_pass { @is_pass_final() }
+  claim if @page is :question(:pass) { @is_pass_final() }
 
   // Once a move is complete, the marks of the plan that you follow hold for the new board.
   claim if @following is :plan(plan) {
@@ -71,7 +72,7 @@ pub type App {
 
   // An unfinished game is never lost unless a question is up.
   claim every method {
-    if (old self).is_under_way() and (old @page) is :welcome | :rules | :plain | :plans(_) {
+    if (old self).is_under_way() and (old @page) is not :question(_) {
       @skill == old @skill and @first_player == old @first_player and every cell: Cell {
         (old @game).board.hut_owner(cell) is none
           or @game.board.hut_owner(cell) == (old @game).board.hut_owner(cell)
@@ -82,7 +83,7 @@ pub type App {
   // Unless a question is up, your pass never ends the game, at once or by the rival's pass in
   // reply.
   claim every method {
-    if (old self).is_building() and (old @page) is :welcome | :rules | :plain | :plans(_) {
+    if (old self).is_building() and (old @page) is not :question(_) {
       not @game.side(:you).has_passed
         or @is_building()
         or (@is_rivals_turn() and not rival.holds_back(@game, :rival))
@@ -100,7 +101,7 @@ pub fn App.new(take first_game: Game, seed: u64) -> App {
 
 pub fn App.turn_to(edit self, page: Page) {
   proved require page is not :welcome | :plans(_)
-  proved require page is not :confirm_pass or @is_pass_final()
+  proved require page is not :question(:pass) or @is_pass_final()
 
   // The game, its rival, the cursor, the offer and who goes first next time all stay as they are.
   claim identical(self, App { ..old self, page })
@@ -110,7 +111,7 @@ pub fn App.turn_to(edit self, page: Page) {
 
 // The players take turns going first, and a game in which nobody has built doesn't count.
 pub fn App.start_game(edit self, skill: Skill) {
-  proved require not @is_under_way() or @page == :confirm_new_game(skill)
+  proved require not @is_under_way() or @page == :question(:new_game(skill))
 
   first_player = if @has_begun() { @first_player.other() } else { @first_player }
   self = App { page: :plain, game: Game.new(first_player), skill, first_player, rng: @rng }
@@ -177,7 +178,7 @@ pub fn App.select_plan(edit self, arrow: Arrow) {
 }
 
 // Follows your selected plan, or goes to where you could block the rival's.
-pub fn App.confirm_plan(edit self) {
+pub fn App.follow_or_block(edit self) {
   claim identical(self, App {
     ..old self,
     page: @page,
@@ -245,7 +246,7 @@ pub fn App.press_arrow(edit self, arrow: Arrow) {
 }
 
 // Builds at the cursor, or fuses the ring that's selected.
-pub fn App.confirm(edit self) {
+pub fn App.build_or_fuse(edit self) {
   proved require @page is :plain
 
   // You can't make the rival's move for it.
@@ -294,7 +295,7 @@ pub fn App.would_pass_end_game(self) -> Bool {
 
 // Does nothing unless it's your turn to build.
 pub fn App.pass(edit self) {
-  proved require @page is :confirm_pass or (@page is :plain and not @is_pass_final())
+  proved require @page is :question(:pass) or (@page is :plain and not @is_pass_final())
 
   // You can pass on any turn of your own, and never for the rival.
   claim if (old @game).turn == :you and (old @game).phase is :building {

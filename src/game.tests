@@ -96,7 +96,7 @@ test "households are listed by their points and then by fewest huts, and the fir
 
   var state = App.new(game, 1)
   state.turn_to(:plain)
-  state.confirm()
+  state.build_or_fuse()
   expect state.game.board.households.map(household => household.yard) == [[at(12, 4), at(14, 4)]]
 }
 

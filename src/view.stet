@@ -6,6 +6,7 @@ import ./game { Refusal }
 import ./hints
 import ./picture
 import ./pieces { Player }
+import ./questions
 import ./rival { Skill }
 import ./rules_page
 import ./score
@@ -27,7 +28,7 @@ pub fn show(edit state: App) {
       ui.text(
         "The plain needs a window of {min_columns} by {min_rows}. Enlarge this one, or press q to quit."
       )
-      if ui.is_pressed(:char('q')) { ask_to_quit(edit state) }
+      if ui.is_pressed(:char('q')) { questions.ask_to_quit(edit state) }
     } else {
       padding = ((columns - min_columns) / 2, (rows - min_rows) / 2)
       ui.column(height: :fill, padding: padding, () => {
@@ -36,48 +37,7 @@ pub fn show(edit state: App) {
     }
   })
 
-  match state.page {
-    :confirm_quit => question(edit state, "Leave this game unfinished?", "quit")
-    :confirm_new_game(_) => question(edit state, "Give up this game and start another?", "new game")
-    :confirm_pass => question(edit state, "Pass and end the game?", "pass")
-    :welcome | :rules | :plain | :plans(_) => {}
-  }
-}
-
-fn ask_to_quit(edit state: App) {
-  if state.is_under_way() { state.turn_to(:confirm_quit) } else { ui.quit() }
-}
-
-fn ask_to_start(edit state: App, skill: Skill) {
-  if state.is_under_way() {
-    state.turn_to(:confirm_new_game(skill))
-  } else {
-    state.start_game(skill)
-  }
-}
-
-fn ask_to_pass(edit state: App) {
-  proved require state.page is :plain
-
-  if state.would_pass_end_game() { state.turn_to(:confirm_pass) } else { state.pass() }
-}
-
-fn question(edit state: App, title: Str, yes_help: Str) {
-  ui.dialog("question", title, () => {
-    if ui.is_pressed(:char('y'), help: yes_help) {
-      match state.page {
-        :confirm_new_game(skill) => state.start_game(skill)
-        :confirm_pass => state.pass()
-        else => ui.quit()
-      }
-    }
-
-    if ui.is_pressed(:char('n'), help: "keep playing") or ui.is_pressed(:escape) {
-      state.turn_to(:plain)
-    }
-
-    ui.key_help()
-  })
+  questions.show(edit state)
 }
 
 fn rules_and_menu(edit state: App) {
@@ -93,18 +53,18 @@ fn rules_and_menu(edit state: App) {
   )
 
   for skill in Skill.all {
-    if ui.is_pressed(:char(skill_key(skill))) { ask_to_start(edit state, skill) }
+    if ui.is_pressed(:char(skill_key(skill))) { questions.ask_to_start(edit state, skill) }
   }
 
   if ui.is_pressed(:escape) or ui.is_pressed(:char('?')) or ui.is_pressed(:enter) {
     if state.page is :welcome {
-      ask_to_start(edit state, state.skill)
+      questions.ask_to_start(edit state, state.skill)
     } else {
       state.turn_to(:plain)
     }
   }
 
-  if ui.is_pressed(:char('q')) { ask_to_quit(edit state) }
+  if ui.is_pressed(:char('q')) { questions.ask_to_quit(edit state) }
 }
 
 table skill_key(skill: Skill) -> Char {
@@ -126,36 +86,36 @@ fn play(edit state: App) {
     :plans(list) => browse_plans(edit state, list.owner)
 
     // The plain is drawn behind a question too, but the game waits.
-    :welcome | :rules | :confirm_quit | :confirm_new_game(_) | :confirm_pass => return
+    :welcome | :rules | :question(_) => return
   }
 
   if ui.is_pressed(:char('?')) or ui.is_pressed(:char('n')) { state.turn_to(:rules) }
-  if ui.is_pressed(:char('q')) { ask_to_quit(edit state) }
+  if ui.is_pressed(:char('q')) { questions.ask_to_quit(edit state) }
 }
 
 fn take_turns(edit state: App) {
   proved require state.page is :plain
 
   if pressed_arrow() is some(arrow) { state.press_arrow(arrow) }
-  if is_confirmed() { state.confirm() }
+  if is_enter_or_space_pressed() { state.build_or_fuse() }
   if ui.is_pressed(:escape) { state.stop_following() }
   if state.is_rivals_turn() and ui.every("rival", rival_delay) { state.let_rival_act() }
-  if ui.is_pressed(:char('s')) { ask_to_pass(edit state) }
+  if ui.is_pressed(:char('s')) { questions.ask_to_pass(edit state) }
   if ui.is_pressed(:char('p')) { state.list_plans(:you) }
 }
 
 fn browse_plans(edit state: App, owner: Player) {
   if pressed_arrow() is some(arrow) { state.select_plan(arrow) }
-  if is_confirmed() { state.confirm_plan() }
+  if is_enter_or_space_pressed() { state.follow_or_block() }
   if ui.is_pressed(:tab) { state.list_plans(owner.other()) }
   if ui.is_pressed(:escape) or ui.is_pressed(:char('p')) { state.turn_to(:plain) }
   if ui.is_pressed(:char('s')) {
     state.turn_to(:plain)
-    ask_to_pass(edit state)
+    questions.ask_to_pass(edit state)
   }
 }
 
-fn is_confirmed() -> Bool { ui.is_pressed(:enter) or ui.is_pressed(:char(' ')) }
+fn is_enter_or_space_pressed() -> Bool { ui.is_pressed(:enter) or ui.is_pressed(:char(' ')) }
 
 fn pressed_arrow() -> Arrow? {
   for arrow in Arrow.all {

@@ -137,7 +137,7 @@ test "the plain highlights just the pieces and the ground that an offer would fu
     var seat = Seat(until_a_choice(cells) else continue)
     for _ in 0..seat.state.game.offer_count() {
       var chosen = copy seat.state
-      chosen.confirm()
+      chosen.build_or_fuse()
       board = chosen.game.board
 
       var fused = copy board.households.last_items(1), green = List<Cell>()

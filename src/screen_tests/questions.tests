@@ -67,7 +67,7 @@ test "a question takes only y, n and Esc, and nothing changes behind it" {
       if not was_asked or sent is some(:key(:char('y'), :plain)) { continue }
 
       if sent is some(:key(:char('n') | :escape, :plain)) {
-        if expected.page is :confirm_pass { passes_declined += 1 }
+        if expected.page is :question(:pass) { passes_declined += 1 }
         expected.turn_to(:plain)
       }
 
