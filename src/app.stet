@@ -62,7 +62,7 @@ pub type App {
   }
 
   // You're asked about a pass only if it would end the game.
-  claim if @page is :question(:pass) { @is_pass_final() }
+  claim if @page is :question(:pass) { @would_pass_end_game_spec() }
 
   // Once a move is complete, the marks of the plan that you follow hold for the new board.
   claim if @following is :plan(plan) {
@@ -86,7 +86,7 @@ pub type App {
     if (old self).is_building() and (old @page) is not :question(_) {
       not @game.side(:you).has_passed
         or @is_building()
-        or (@is_rivals_turn() and not rival.holds_back(@game, :rival))
+        or (@is_rivals_turn() and not rival.wants_to_pass_spec(@game, :rival))
     }
   }
 
@@ -101,7 +101,7 @@ pub fn App.new(take first_game: Game, seed: u64) -> App {
 
 pub fn App.turn_to(edit self, page: Page) {
   proved require page is not :welcome | :plans(_)
-  proved require page is not :question(:pass) or @is_pass_final()
+  proved require page is not :question(:pass) or @would_pass_end_game_spec()
 
   // The game, its rival, the cursor, the offer and who goes first next time all stay as they are.
   claim identical(self, App { ..old self, page })
@@ -281,21 +281,22 @@ pub fn App.build_or_fuse(edit self) {
   @offer = @following.find_offer(@game) else 0
 }
 
-// It's your turn to build, and no more huts would be built if you passed.
-pub spec fn App.is_pass_final(self) -> Bool {
-  @is_building() and (@game.would_end_at_pass() or rival.holds_back(@game, :rival))
+// It's your turn to build, and no more huts would be built if you passed: the rival has stopped
+// already, or would pass in reply.
+pub spec fn App.would_pass_end_game_spec(self) -> Bool {
+  @is_building() and (@game.has_opponent_stopped() or rival.wants_to_pass_spec(@game, :rival))
 }
 
 // This may search for plans, which is too slow to do for every frame.
 pub fn App.would_pass_end_game(self) -> Bool {
-  claim result == @is_pass_final()
+  claim result == @would_pass_end_game_spec()
 
-  @is_building() and (@game.would_end_at_pass() or rival.wants_to_pass(@game, :rival))
+  @is_building() and (@game.has_opponent_stopped() or rival.wants_to_pass(@game, :rival))
 }
 
 // Does nothing unless it's your turn to build.
 pub fn App.pass(edit self) {
-  proved require @page is :question(:pass) or (@page is :plain and not @is_pass_final())
+  proved require @page is :question(:pass) or (@page is :plain and not @would_pass_end_game_spec())
 
   // You can pass on any turn of your own, and never for the rival.
   claim if (old @game).turn == :you and (old @game).phase is :building {

@@ -277,12 +277,13 @@ pub fn Game.pass(edit self) {
 
   if @phase is not :building { fail Refusal.not_now }
 
-  is_last = @would_end_at_pass()
+  is_last = @has_opponent_stopped()
   @sides[Int(@turn)].has_passed = true
   if is_last { @phase = :over } else { @turn = @turn.other() }
 }
 
-pub fn Game.would_end_at_pass(self) -> Bool {
+// Returns whether the player who doesn't have the turn has passed, or can't build.
+pub fn Game.has_opponent_stopped(self) -> Bool {
   @side(@turn.other()).has_passed or not can_move(@board, @sides, @turn.other())
 }
 

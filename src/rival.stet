@@ -138,7 +138,7 @@ fn best_cell(current: Game, skill: Skill, edit rng: Rng) -> Cell {
 }
 
 // This player has at most four huts left, and neither player has a plan.
-pub spec fn holds_back(current: Game, player: Player) -> Bool {
+pub spec fn wants_to_pass_spec(current: Game, player: Player) -> Bool {
   current.side(player).huts_left <= 4 and every owner: Player {
     plans.all(current.board, owner, current.side(owner).huts_left).is_empty()
   }
@@ -146,7 +146,7 @@ pub spec fn holds_back(current: Game, player: Player) -> Bool {
 
 // Returns whether it would pass as this player, if it were their turn to build.
 pub fn wants_to_pass(current: Game, player: Player) -> Bool {
-  claim result == holds_back(current, player)
+  claim result == wants_to_pass_spec(current, player)
 
   current.side(player).huts_left <= most_huts_held_back
     and not has_plan(current, player)
@@ -168,7 +168,7 @@ pub fn act(edit current: Game, skill: Skill, edit rng: Rng) {
 
   // It passes just when it has at most four huts left and neither player has a plan.
   claim if (old current.phase) is :building {
-    current.side(old current.turn).has_passed == holds_back(old current, old current.turn)
+    current.side(old current.turn).has_passed == wants_to_pass_spec(old current, old current.turn)
   }
 
   // It never passes for its opponent.
