@@ -3,7 +3,7 @@
 import random { Rng }
 import ./game { Game, Refusal }
 import ./grid { Cell }
-import ./pieces { Player }
+import ./pieces { Household, Player, Village }
 import ./plans { Plan }
 import ./rival { Skill }
 
@@ -29,6 +29,13 @@ pub type Page =
   | plain
   | plans(PlanList)
   | question(Question)
+
+// What the arrows and Enter act on. The plain, the panel and the help line all go by it.
+pub type Focus =
+  | cursor
+  | household_offer(read Household)  // the one that's selected
+  | village_offer(read Village)
+  | plans(read PlanList)
 
 // `spoiled` lasts until you next build, pass or follow a plan.
 pub type Following = nothing | plan(Plan) | spoiled
@@ -128,6 +135,15 @@ pub fn App.is_rivals_turn(self) -> Bool { @game.turn == :rival and @game.phase i
 pub fn App.is_choosing(self) -> Bool { @game.turn == :you and @game.offer_count() > 0 }
 
 pub fn App.is_building(self) -> Bool { @game.turn == :you and @game.phase is :building }
+
+pub fn App.focus(self) -> Focus {
+  if @page is :plans(list) { return :plans(list) }
+  match @game.phase {
+    :choosing_household(offers) if @game.turn == :you => :household_offer(offers[@offer])
+    :choosing_village(offers) if @game.turn == :you => :village_offer(offers[@offer])
+    else => :cursor
+  }
+}
 
 // Does nothing unless it's your turn to build.
 pub fn App.list_plans(edit self, owner: Player) {

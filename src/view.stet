@@ -19,7 +19,6 @@ const lines_per_page = 10
 const rival_delay = 400ms
 
 const bold = Style { bold: true }
-const dim = Style { dim: true }
 
 // This runs again after every key or timer, so the state changes only inside handlers.
 pub fn show(edit state: App) {
@@ -47,10 +46,7 @@ fn rules_and_menu(edit state: App) {
     ui.label("Pick a rival for a new game.   {choices}", style: bold, align: :center)
   })
 
-  ui.label(
-    if state.page is :welcome { " q: quit" } else { " esc: back to your game   q: quit" },
-    style: dim,
-  )
+  show_help_line(state)
 
   for skill in Skill.all {
     if ui.is_pressed(:char(skill_key(skill))) { questions.ask_to_start(edit state, skill) }
@@ -79,7 +75,7 @@ fn play(edit state: App) {
     ui.column(width: :fill, gap: 1, () => side_panel(state))
   })
 
-  ui.label(key_help(state), style: dim)
+  show_help_line(state)
 
   match state.page {
     :plain => take_turns(edit state)
@@ -133,63 +129,59 @@ table keys_for(arrow: Arrow) -> (tui.Key, Char) {
   :right => (:right, 'l')
 }
 
-table plan_keys(owner: Player) -> Str {
-  :you   => "enter: follow   tab: rival's plans"
-  :rival => "enter: block   tab: your plans"
+// The last two have less space between their keys, to fit in 80 columns.
+fn help_line(state: App) -> Str {
+  match (state.page, state.focus()) {
+    (:welcome, _) => "q: quit"
+    (:rules, _) => "esc: back to your game   q: quit"
+    (_, :plans(list)) => match list.owner {
+      :you => "arrows: select   enter: follow   tab: rival's plans   esc: close   ?: rules"
+      :rival => "arrows: select   enter: block   tab: your plans   esc: close   ?: rules"
+    }
+    (_, :household_offer(_) | :village_offer(_)) =>
+      "arrows: another ring   enter: fuse it   ?: rules   n: new game   q: quit"
+    (_, :cursor) if state.game.phase is :over =>
+      "arrows: look around   ?: rules   n: new game   q: quit"
+    (_, :cursor) if state.following is :plan(_) =>
+      "arrows: move  enter: build  s: pass  p: plans  esc: unfollow  ?: rules  q: quit"
+    (_, :cursor) => "arrows: move  enter: build  s: pass  p: plans  ?: rules  n: new game  q: quit"
+  }
 }
 
-fn key_help(state: App) -> Text {
-  if state.page is :plans(list) {
-    return " arrows: select   {plan_keys(list.owner)}   esc: close   ?: rules"
-  }
-
-  other_keys = "?: rules   n: new game   q: quit"
-  if state.is_choosing() {
-    return " arrows: another ring   enter: fuse it   {other_keys}"
-  }
-
-  if state.game.phase is :over { return " arrows: look around   {other_keys}" }
-
-  // These are tighter, to fit in `min_columns`.
-  rest = if state.following is :plan(_) {
-    "esc: unfollow  ?: rules"
-  } else {
-    "?: rules  n: new game"
-  }
-
-  " arrows: move  enter: build  s: pass  p: plans  {rest}  q: quit"
-}
+fn show_help_line(state: App) { ui.label(" {help_line(state)}", style: Style { dim: true }) }
 
 fn draw_plain(edit frame: Frame, state: App) {
   board = state.game.board
   picture.draw_board(edit frame, board)
-  if not state.is_choosing() and state.page is not :plans(_) {
-    if hints.household_at(board, state.cursor) is some(household) {
-      picture.draw_reach(edit frame, board, household)
-    } else if hints.village_at(board, state.cursor) is some(village) {
-      picture.highlight_village(edit frame, board, village)
+  mark_rivals_last_hut(edit frame, state)
+  match state.focus() {
+    :cursor => draw_cursor(edit frame, state)
+    :household_offer(household) =>
+      picture.draw_household(edit frame, board, household, is_highlighted: true)
+    :village_offer(village) => picture.highlight_village(edit frame, board, village)
+    :plans(list) => if list.selection() is some(plan) {
+      picture.highlight_plan(edit frame, board, plan)
     }
   }
+}
 
-  if state.game.side(:rival).last_move is some(move) {
-    picture.draw_brackets(edit frame, move.cell, "(", ")", player_style(:rival))
+// Also highlights what the cursor is on, and marks the plan that you follow.
+fn draw_cursor(edit frame: Frame, state: App) {
+  board = state.game.board
+  if hints.household_at(board, state.cursor) is some(household) {
+    picture.draw_reach(edit frame, board, household)
+  } else if hints.village_at(board, state.cursor) is some(village) {
+    picture.highlight_village(edit frame, board, village)
+    mark_rivals_last_hut(edit frame, state)  // The village's fences may have covered it.
   }
 
-  if state.page is :plans(list) {
-    if list.selection() is some(plan) { picture.highlight_plan(edit frame, board, plan) }
-    return
-  }
+  if state.following is :plan(plan) { picture.draw_missing_huts(edit frame, board, plan) }
+  picture.draw_brackets(edit frame, state.cursor, "[", "]", Style { bold: true, reverse: true })
+}
 
-  match state.game.phase {
-    :choosing_household(offers) if state.is_choosing() =>
-      picture.draw_household(edit frame, board, offers[state.offer], is_highlighted: true)
-    :choosing_village(offers) if state.is_choosing() =>
-      picture.highlight_village(edit frame, board, offers[state.offer])
-    else => {
-      if state.following is :plan(plan) { picture.draw_missing_huts(edit frame, board, plan) }
-      picture.draw_brackets(edit frame, state.cursor, "[", "]", Style { bold: true, reverse: true })
-    }
-  }
+fn mark_rivals_last_hut(edit frame: Frame, state: App) {
+  move = state.game.side(:rival).last_move else return
+  picture.draw_brackets(edit frame, move.cell, "(", ")", player_style(:rival))
 }
 
 fn player_style(player: Player) -> Style {
@@ -202,9 +194,20 @@ fn side_panel(state: App) {
     for player in Player.all { standing(state, player) }
   })
 
-  if state.is_choosing() { return offer_list(state) }
-  if state.page is :plans(list) { return plan_list(list) }
+  match state.focus() {
+    :cursor => status_and_news(state)
+    :household_offer(household) => {
+      offer_list(state, "household")
+      if hints.leads_to_village(state.game.board, household) {
+        ui.text("This one closes a village!", style: picture.village_style)
+      }
+    }
+    :village_offer(_) => offer_list(state, "village")
+    :plans(list) => plan_list(list)
+  }
+}
 
+fn status_and_news(state: App) {
   ui.text(status(state), style: bold)
 
   // At their longest, these leave no room for gaps between them.
@@ -262,17 +265,10 @@ table explain(refusal: Refusal) -> Str {
   :not_now or :no_such_offer => panic("in an unfinished game, only a hut can be refused")
 }
 
-fn offer_list(state: App) {
+fn offer_list(state: App, level: Str) {
   count = state.game.offer_count()
-  level = if state.game.phase is :choosing_village(_) { "village" } else { "household" }
   ui.text("Choose a {level}:\n{state.offer + 1} of {count}", style: bold)
-
   paged_list(count, state.offer, offer => hints.about_offer(state.game, offer))
-
-  if state.game.phase is :choosing_household(offers)
-      and hints.leads_to_village(state.game.board, offers[state.offer]) {
-    ui.text("This one closes a village!", style: picture.village_style)
-  }
 }
 
 fn plan_list(list: PlanList) {
