@@ -36,6 +36,8 @@ pub table player_color(player: Player) -> Color {
   :rival => :red
 }
 
+pub fn player_style(player: Player) -> Style { Style { color: player_color(player), bold: true } }
+
 pub fn lane_style(owner: Player) -> Style { Style { color: player_color(owner) } }
 
 const rising_line = "\u{2571}"
@@ -68,8 +70,7 @@ fn yard_look(board: Board, cell: Cell) -> (Str, Style) {
 
 fn ground_look(board: Board, cell: Cell) -> (Str, Style) {
   match board.ground[cell] {
-    :hut(owner) | :fence(owner) =>
-      (hut_mark(owner), Style { color: player_color(owner), bold: true })
+    :hut(owner) | :fence(owner) => (hut_mark(owner), player_style(owner))
     :yard(_) => yard_look(board, cell)
     :green(_) => (green_mark, village_style)
     :open if game.is_outnumbered(board, :you, cell) => (outnumbered_mark, outnumbered_style)
@@ -160,7 +161,7 @@ pub fn highlight_plan(edit frame: Frame, board: Board, plan: Plan) {
 }
 
 pub fn draw_missing_huts(edit frame: Frame, board: Board, plan: Plan) {
-  style = Style { color: player_color(plan.household.owner), bold: true }
+  style = player_style(plan.household.owner)
   for cell in plan.missing {
     // The rival may have just built here, and still be choosing its ring.
     if not board.is_open(cell) { continue }
