@@ -107,6 +107,16 @@ pub fn Board.hut_owner(self, cell: Cell) -> Player? {
   if @ground[cell] is :hut(owner) | :fence(owner) { owner } else { none }
 }
 
+// Returns the household that this cell's hut or yard belongs to.
+pub fn Board.household_at(self, cell: Cell) -> read Household? {
+  @households.first_where(household => household.covers(cell))
+}
+
+// Returns the village whose green this cell is.
+pub fn Board.village_at(self, cell: Cell) -> read Village? {
+  @villages.first_where(village => village.green.has(cell))
+}
+
 // Every ring that had fused on the earlier board is still there, just as it was.
 pub spec fn Board.keeps_rings_of(self, earlier: Board) -> Bool {
   earlier.households.is_prefix_of(@households) and earlier.villages.is_prefix_of(@villages)

@@ -1,7 +1,6 @@
 // What's highlighted on the plain: the cursor, an offer or a plan, and the rival's last hut.
 import extra/tui { Frame, Style }
 import ./app { App }
-import ./hints
 import ./picture { player_style }
 
 // The frame already has the board on it.
@@ -22,9 +21,9 @@ pub fn draw(edit frame: Frame, state: App) {
 // Also highlights what the cursor is on, and marks the plan that you follow.
 fn draw_cursor(edit frame: Frame, state: App) {
   board = state.game.board
-  if hints.household_at(board, state.cursor) is some(household) {
+  if board.household_at(state.cursor) is some(household) {
     picture.draw_reach(edit frame, board, household)
-  } else if hints.village_at(board, state.cursor) is some(village) {
+  } else if board.village_at(state.cursor) is some(village) {
     picture.highlight_village(edit frame, board, village)
     mark_rivals_last_hut(edit frame, state)  // The village's fences may have covered it.
   }

@@ -3,7 +3,7 @@ import ./board { Board }
 import ./game { Game }
 import ./grid { Cell }
 import ./outcome
-import ./pieces { Household, Player, Village }
+import ./pieces { Household, Player }
 import ./plans { Plan }
 import ./rings
 import ./score
@@ -28,16 +28,6 @@ pub fn about_last_move(current: Game, player: Player) -> Text? {
   "{name(player)} closed a village! +{points + score.of_village(current.board, village)}."
 }
 
-// Returns the household that this cell's hut or yard belongs to.
-pub fn household_at(board: Board, cell: Cell) -> read Household? {
-  board.households.first_where(household => household.covers(cell))
-}
-
-// Returns the village whose green this cell is.
-pub fn village_at(board: Board, cell: Cell) -> read Village? {
-  board.villages.first_where(village => village.green.has(cell))
-}
-
 pub fn about_cell(current: Game, cell: Cell) -> Text {
   board = current.board
   match board.ground[cell] {
@@ -45,7 +35,7 @@ pub fn about_cell(current: Game, cell: Cell) -> Text {
     :hut(owner) => "{possessive(owner)} hut."
     :green(owner) => "{possessive(owner)} village green."
     :fence(owner) | :yard(owner) => {
-      household = household_at(board, cell) else panic("a fence or a yard has a household")
+      household = board.household_at(cell) else panic("a fence or a yard has a household")
       membership = if board.has_village_member(cell) { "In a village." } else { "In no village." }
       "{possessive(owner)} household. {about_household(household)}.\n{membership}"
     }
