@@ -1,5 +1,4 @@
 // Words for the side panel, about what just happened and what a move would do.
-import ./board { Board }
 import ./game { Game }
 import ./grid { Cell }
 import ./outcome
@@ -81,11 +80,4 @@ pub fn about_offer(current: Game, offer: Size) -> Text {
 pub fn about_plan(plan: Plan) -> Text {
   suffix = if plan.closes_village() { " village" } else { "" }
   "{plan.missing.size} more: +{plan.outcome.points}{suffix}"
-}
-
-// Returns whether fusing this household would go on to close a village.
-pub fn leads_to_village(board: Board, household: Household) -> Bool {
-  proved require board.can_fuse_household(household)
-
-  not rings.villages_closed_by_newest(board.with_household(household)).is_empty()
 }

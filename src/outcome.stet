@@ -23,8 +23,17 @@ pub fn of(board: Board, household: Household) -> Outcome {
         0
       }
 
+  with_partners(board, household, partners_of(board, household))
+}
+
+// The same, for a caller that has already found the household's partners.
+pub fn with_partners(board: Board, household: Household, partners: [Size]) -> Outcome {
+  proved require board.has_room_for(household) and partners == partners_of(board, household)
+
   points = score.of_household(household)
-  if not has_two_partners(board, household) {
+
+  // A village needs a partner on each side. This spares most households the search for one.
+  if partners.size < 2 {
     proof closes_no_village(board, household)
     return Outcome { village: none, points }
   }
@@ -34,30 +43,20 @@ pub fn of(board: Board, household: Household) -> Outcome {
   Outcome { village: best, points: points + score.of_village(after, best) }
 }
 
-// A village needs a neighbor on each side. This spares most households the search for one.
-fn has_two_partners(board: Board, household: Household) -> Bool {
-  claim result or every later in 0..board.households.size {
-    every earlier in 0..later {
-      not (is_partner(board, household, earlier) and is_partner(board, household, later))
+// Returns the positions of the households that could be next to this one in a village.
+pub fn partners_of(board: Board, household: Household) -> List<Size> {
+  claim every at: Size { result.has(at) == is_partner(board, household, at) }
+
+  var partners = List<Size>()
+  for next in 0..board.households.size {
+    invariant every at: Size {
+      partners.has(at) == (at < next and is_partner(board, household, at))
     }
+
+    if is_partner(board, household, next) { partners.push(next) }
   }
 
-  var has_one = false
-  for at in 0..board.households.size {
-    invariant has_one or every earlier in 0..at { not is_partner(board, household, earlier) }
-    invariant every later in 0..at {
-      every earlier in 0..later {
-        not (is_partner(board, household, earlier) and is_partner(board, household, later))
-      }
-    }
-
-    if is_partner(board, household, at) {
-      if has_one { return true }
-      has_one = true
-    }
-  }
-
-  false
+  partners
 }
 
 fn is_partner(board: Board, household: Household, at: Size) -> Bool {
@@ -65,7 +64,7 @@ fn is_partner(board: Board, household: Household, at: Size) -> Bool {
 }
 
 proof fn closes_no_village(board: Board, household: Household) {
-  require board.has_room_for(household) and not has_two_partners(board, household)
+  require board.has_room_for(household) and partners_of(board, household).size < 2
   claim if board.with_finished(household) returns finished
       and rings.villages_closed_by_newest(finished) returns offers {
     offers.is_empty()

@@ -4,6 +4,7 @@ import extra/tui { Run, Style }
 import ./app { App, PlanList }
 import ./game { Refusal }
 import ./hints
+import ./outcome
 import ./picture { player_style }
 import ./pieces { Player }
 import ./score
@@ -21,7 +22,7 @@ pub fn show(state: App) {
     :cursor => status_and_news(state)
     :household_offer(household) => {
       offer_list(state, "household")
-      if hints.leads_to_village(state.game.board, household) {
+      if outcome.of(state.game.board, household).village is not none {
         ui.text("This one closes a village!", style: picture.village_style)
       }
     }

@@ -6,6 +6,7 @@ import random { Rng }
 import ./board { Board }
 import ./game { Game }
 import ./grid { Cell, Direction, cell_count }
+import ./outcome
 import ./pieces { Household, Player }
 import ./plans
 import ./rings
@@ -67,24 +68,16 @@ const compact_rings: List<Household> =
 fn worth(board: Board, household: Household, spare_huts: Int, skill: Skill) -> F64 {
   proved require board.has_room_for(household)
 
-  points = F64(score.of_household(household))
-  var partners = List<Int>()
-  for at, other in board.households {
-    if board.has_loose_household(household.owner, at) and household.is_neighbor_of(other) {
-      partners.push(score.of_household(other))
+  points = score.of_household(household)
+  partners = outcome.partners_of(board, household)
+  var bonus = outcome.with_partners(board, household, partners).points - points
+  if spare_huts >= 6 {
+    for at in partners {
+      bonus = max(bonus, points + score.of_household(board.households[at]))
     }
   }
 
-  var bonus = 0.0
-  if spare_huts >= 6 and partners.max() is some(partner) { bonus = points + F64(partner) }
-  if partners.size >= 2 {
-    after = board.with_finished(household)
-    for village in rings.villages_closed_by_newest(after) {
-      bonus = max(bonus, F64(score.of_village(after, village)))
-    }
-  }
-
-  points + skill.ambition * bonus
+  F64(points) + skill.ambition * F64(bonus)
 }
 
 // For each cell, the promise of the rings that need a hut there, and of those that need it empty.
