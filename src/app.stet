@@ -154,7 +154,11 @@ pub fn App.list_plans(edit self, owner: Player) {
   @page = :plans(PlanList { owner, plans: Frozen.of(found) })
 }
 
-// Up and down zigzag, so that the cursor keeps to the anchor's column of the staggered rows.
+// No cell is straight above another, so up and down have to lean half a cell east or west.
+//
+// From the anchor's x, they lean east out of a long row and west out of a short one. That keeps the
+// cursor as many cells from the start of its row. A long row's last cell has to lean west, since a
+// short row has one cell fewer. From any other x they lean back, so that the cursor doesn't drift.
 fn moved(cell: Cell, arrow: Arrow, anchor: Cell) -> Cell? {
   is_long_row = grid.row_of(cell) % 2 == 0
   leans_east = if grid.x_of(cell) == grid.x_of(anchor) {
@@ -257,6 +261,7 @@ pub fn App.press_arrow(edit self, arrow: Arrow) {
   if @is_choosing() {
     @offer = shifted(@offer, @game.offer_count(), arrow)
   } else if moved(@cursor, arrow, @anchor) is some(cell) {
+    // `move_cursor` would move the anchor too, which the next up or down has to lean back to.
     if arrow is :up | :down { @cursor = cell } else { @move_cursor(cell) }
   }
 }

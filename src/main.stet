@@ -1,5 +1,3 @@
-// rings
-//
 // Plays Rings Made of Rings on the terminal until the user quits.
 import cli
 import io

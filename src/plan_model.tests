@@ -1,5 +1,5 @@
-// A slow model of plans, written from the ticket's words. It builds huts in every order, under the
-// game's rules, and sees what they close. It shares nothing with unfinished, outcome or plans.
+// A slow model of plans, written from README.md. It builds huts in every order, under the game's
+// rules, and sees what they close. It shares nothing with unfinished, outcome or plans.
 import ./board { Board }
 import ./game
 import ./grid { Cell }

@@ -6,7 +6,6 @@ pub const village_factor = 3
 
 // A point for each hut, and for each cell of the yard.
 pub fn of_household(household: Household) -> Int {
-  claim result > household.huts().size
   claim result == household_points(household)
 
   household.huts().size + household.yard.size
