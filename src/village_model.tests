@@ -1,5 +1,5 @@
-// A slow model of villages, written from NOTES.md. All that it takes from the code is where the
-// huts and the open ground are, and the grid's steps and distances.
+// A slow model of villages, written from README.md and NOTES.md. All that it takes from the code is
+// where the huts and the open ground are, and the grid's steps and distances.
 import ./board { Board }
 import ./grid { Cell }
 import ./pieces { Player }
