@@ -135,6 +135,8 @@ pub fn Enclosure.new(wall: [Cell]) -> Enclosure {
   // The outside floods in from the edge, until a pass finds nothing more.
   loop {
     invariant every cell: Cell { (zones[cell] == :wall) == wall.has(cell) }
+
+    // The flood never gets into anything that the wall, or a part of it, cuts off.
     invariant every other: Enclosure {
       if other.wall.all(part => wall.has(part)) {
         every inner in other.inside { zones[inner] != :outside }

@@ -99,6 +99,8 @@ fn extend_hut_chain(
 
   for at, next in steps {
     invariant chain == old chain
+
+    // All that have been found are closed, and they include every ring through the steps so far.
     invariant every household in found { is_closed_by(board, owner, chain[0], household) }
     invariant every ring: List<Cell> {
       if continues(board, owner, old chain, ring) and steps[..at].has(ring[last + 1]) {
